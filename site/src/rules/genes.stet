@@ -1,0 +1,103 @@
+// All that a fish inherits, and how its dark pigment recedes to show the pattern beneath.
+import random { Rng }
+import ../noise
+import ./calendar { Week, summers_end }
+import ./look { Patch, Shade, Skin, columns, patch_count }
+import ./pattern { Pattern }
+
+const slowest_pace = 100
+const fastest_pace = 180
+
+// How far a fish's pace may be from the average of its parents'.
+pub const pace_drift = 25
+
+// The fry are this many weeks old before the summer's first week.
+const head_start = 2
+
+// The slowest fish clears its deepest pigment just as the summer ends.
+const deepest_pigment = slowest_pace * (summers_end + head_start)
+
+// The depth of pigment that a fish loses each week.
+pub type Pace = Int where slowest_pace <= it <= fastest_pace
+
+// The grown tail, as a percentage of the body's length.
+pub type Tail = Int where 50 <= it <= 110
+
+// The millimeters that a fish grows in a week, on flakes and with room to spare.
+pub type Vigor = Int where 8 <= it <= 11
+
+// `pigment_seed` decides where the pigment lies thinnest. It has nothing to do with the pattern.
+pub data Genes { pattern: Pattern, pigment_seed: u16, pace: Pace, tail: Tail, vigor: Vigor }
+
+// The pigment is thinnest on the flanks, and lingers along the spine.
+fn pigment_depth(seed: u16, patch: Patch) -> Int {
+  claim 0 <= result <= deepest_pigment
+
+  (row, column) = (F64(patch / columns), F64(patch % columns))
+  height = 1.0 - (column - 4.5).abs() / 4.5
+  clouds = noise.smooth(seed, row / 6.0, column / 5.0)
+  (360.0 + 330.0 * height + 720.0 * clouds).to_int_clamped(0, deepest_pigment)
+}
+
+pub fn Genes.is_uncovered(self, patch: Patch, week: Week) -> Bool {
+  pigment_depth(@pigment_seed, patch) <= @pace * (week + head_start)
+}
+
+fn Genes.shade(self, patch: Patch, week: Week) -> Shade {
+  if @is_uncovered(patch, week) { @pattern.color(patch) } else { :bronze }
+}
+
+pub fn Genes.skin(self, week: Week) -> Skin {
+  claim never panics
+  claim every patch in 0..patch_count { result[patch] == @shade(patch, week) }
+
+  List.filled_by(patch_count, patch => @shade(patch, week))
+}
+
+// A patch that has been uncovered has the same color in every later week, and in the adult.
+pub proof fn uncovered_patches_are_final(genes: Genes, patch: Patch, week: Week, later: Week) {
+  spec shade = genes.skin(week)[patch]
+  claim if shade != :bronze and week <= later { genes.skin(later)[patch] == shade }
+  claim if shade != :bronze { genes.skin(summers_end)[patch] == shade }
+}
+
+pub proof fn adults_show_their_whole_pattern(genes: Genes, patch: Patch) {
+  claim genes.skin(summers_end)[patch] == genes.pattern.color(patch)
+  claim genes.skin(summers_end)[patch] != :bronze
+}
+
+// Repainting a fish beneath its pigment makes no difference to what shows.
+pub proof fn pigment_hides_everything(genes: Genes, other: Pattern, week: Week) {
+  require every patch in 0..patch_count {
+    if genes.is_uncovered(patch, week) { other.color(patch) == genes.pattern.color(patch) }
+  }
+
+  claim Genes { ..genes, pattern: other }.skin(week) == genes.skin(week)
+}
+
+// The parents of the first brood are middling, which leaves something to breed for.
+pub fn Genes.wild(edit rng: Rng) -> Genes {
+  Genes {
+    pattern: Pattern { ..Pattern.wild(edit rng), spread: 0 },
+    pigment_seed: u16.wrap(rng.next()),
+    pace: rng.between(118, 130),
+    tail: rng.between(70, 82),
+    vigor: rng.between(9, 10),
+  }
+}
+
+pub fn Genes.cross(mother: Genes, father: Genes, edit rng: Rng) -> Genes {
+  claim (result.pace - (mother.pace + father.pace) / 2).abs() <= pace_drift
+
+  Genes {
+    pattern: Pattern.cross(mother.pattern, father.pattern, edit rng),
+    pigment_seed: u16.wrap(rng.next()),
+    pace: blend(mother.pace, father.pace, pace_drift, edit rng).clamp(slowest_pace, fastest_pace),
+    tail: blend(mother.tail, father.tail, 20, edit rng).clamp(50, 110),
+    vigor: blend(mother.vigor, father.vigor, 1, edit rng).clamp(8, 11),
+  }
+}
+
+fn blend(mother: Int, father: Int, drift: Int, edit rng: Rng) -> Int {
+  (mother + father) / 2 + rng.between(-drift, drift)
+}

@@ -1,0 +1,31 @@
+import random
+
+pub fn some_genes(seed: Int) -> Genes {
+  var rng = random.new(seed)
+  (mother, father) = (Genes.wild(edit rng), Genes.wild(edit rng))
+  Genes.cross(mother, father, edit rng)
+}
+
+fn bronze_patches(genes: Genes, week: Week) -> Int {
+  genes.skin(week).count(shade => shade == :bronze)
+}
+
+test "a first brood begins the summer nearly all bronze" {
+  bronze = List.filled_by(40, seed => bronze_patches(some_genes(seed), 1))
+  expect bronze.all(patches => patches >= 270)
+}
+
+test "a quick fish clears weeks before a slow one" {
+  genes = some_genes(each(0..10))
+  expect bronze_patches(Genes { ..genes, pace: 180 }, 6) == 0
+  expect bronze_patches(Genes { ..genes, pace: 100 }, 6) > 100
+}
+
+test "most of a fish's blotches are its parents'" {
+  var rng = random.new(7)
+  (mother, father) = (some_genes(1), some_genes(2))
+  known = mother.pattern.blotches + father.pattern.blotches
+  young = List.filled_by(100, _ => Genes.cross(mother, father, edit rng))
+  inherited = young.sum(genes => genes.pattern.blotches.count(blotch => known.has(blotch)))
+  expect 230 < inherited < 310
+}
