@@ -1,0 +1,69 @@
+import ./calendar { Week, summers_end }
+import ./genes { Genes }
+import ./growth
+import ./look { Look }
+import ./neighbors { Neighbor }
+
+// The keeper's six go to the village millpond when a new brood needs the room.
+pub type Pond = home | millpond | neighbor(Neighbor)
+
+// What the keeper has in mind for a fish.
+pub type Plan = undecided | keep | offer
+
+// A fish's last time in the bowl.
+pub data Inspection { week: Week, length: Int }
+
+// A fish says which pond it's in, and a pond has no list of its own. So no fish can be in two
+// ponds, or in none.
+pub data Fish {
+  key id: Int,
+  name: Text,
+  genes: Genes,
+  length: Int,
+  pond: Pond = :home,
+  plan: Plan = :undecided,
+  inspection: Inspection? = none,
+  given_in: Week? = none,
+}
+
+pub fn Fish.is_home(self) -> Bool { @pond == :home }
+
+pub fn Fish.is_offered(self) -> Bool { @is_home() and @plan == :offer }
+
+pub fn Fish.was_inspected_in(self, week: Week) -> Bool {
+  @inspection is some(inspection) and inspection.week == week
+}
+
+pub fn Fish.look(self, week: Week) -> Look {
+  claim result.skin == @genes.skin(week) and result.length == @length
+
+  // A tail starts the summer at half of its grown proportion.
+  tail = @genes.tail * (week + summers_end - 2) / (2 * summers_end - 2)
+  Look { skin: @genes.skin(week), length: @length, tail }
+}
+
+// How the fish looked when it was last in the bowl.
+pub fn Fish.remembered_look(self) -> Look? {
+  inspection = try @inspection
+  Look { ..@look(inspection.week), length: inspection.length }
+}
+
+// An offer lasts for one week, so that a fish that has since colored isn't given away by mistake.
+// The neighbors' ponds are roomy, and they feed flakes.
+pub fn Fish.a_week_later(self, taker: Neighbor?, week: Week, home_rate: u8) -> Fish {
+  var fish = self
+  if taker is some(neighbor) {
+    fish.pond = :neighbor(neighbor)
+    fish.given_in = week
+  }
+
+  if fish.plan == :offer { fish.plan = :undecided }
+  fish.length += growth.gain(u8(@genes.vigor), if fish.is_home() { home_rate } else { 100 })
+  fish
+}
+
+pub fn fish_in(brood: [Fish], pond: Pond) -> List<Fish> { brood.filter(fish => fish.pond == pond) }
+
+pub proof fn each_fish_is_in_exactly_one_pond(brood: [Fish], fish: Fish, pond: Pond) {
+  claim fish_in(brood, pond).has(fish) == (brood.has(fish) and pond == fish.pond)
+}

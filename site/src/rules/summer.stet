@@ -1,0 +1,177 @@
+// One brood's summer, and all that the keeper can do in it.
+import random { Rng }
+import ./calendar { Week, last_week, summers_end }
+import ./fish { Fish, Inspection, Plan, Pond }
+import ./genes { Genes }
+import ./growth { Food, room_for_adults }
+import ./look { Look }
+import ./names
+import ./neighbors { Neighbor, filled }
+
+pub const brood_size = 40
+pub const inspections_a_week = 6
+pub const gifts_a_week = 6
+
+pub type FishId = Int where 0 <= it < brood_size
+
+pub table Refusal | message: Str {
+  summer_is_over  | "The summer is over."
+  given_away      | "That fish has gone to a neighbor."
+  already_fed     | "They've been fed this week."
+  out_of_food     | "There's none of that left."
+  not_fed         | "Feed the fish first."
+  bowl_is_spent   | "That's all the netting they can stand this week."
+  too_many_kept   | "Only six can stay for the winter."
+}
+
+pub type Summer {
+  pub readonly brood: List<Fish>,
+  pub readonly week: Week = 1,
+  pub readonly meals: List<Food> = [],
+}
+  claim @brood.size == brood_size and every id, fish in @brood { fish.id == id }
+  claim at_home(@brood) >= room_for_adults
+  claim if @week == summers_end { at_home(@brood) == room_for_adults }
+
+fn at_home(brood: [Fish]) -> Int { brood.count(fish => fish.is_home()) }
+
+// No fish has come or gone, and each has the name and the hidden pattern that it had.
+pub spec fn are_same_fish(now: [Fish], before: [Fish]) -> Bool {
+  now.size == before.size and every id, fish in now {
+    fish.id == before[id].id and fish.name == before[id].name and fish.genes == before[id].genes
+  }
+}
+
+spec fn are_unmoved(now: [Fish], before: [Fish]) -> Bool {
+  are_same_fish(now, before) and every id, fish in now { fish.pond == before[id].pond }
+}
+
+pub fn Summer.hatch(mother: Genes, father: Genes, edit rng: Rng) -> Summer {
+  claim result.week == 1 and result.home_count() == brood_size
+
+  chosen = names.draw_names(brood_size, edit rng)
+  var brood = List<Fish>()
+  for id in 0..brood_size {
+    genes = Genes.cross(mother, father, edit rng)
+    brood.push(Fish { id, name: chosen[id], genes, length: 3 * genes.vigor + rng.between(19, 26) })
+  }
+
+  Summer { brood }
+}
+
+pub fn Summer.is_over(self) -> Bool { @week == summers_end }
+
+pub fn Summer.home_count(self) -> Int { at_home(@brood) }
+
+pub fn Summer.offered_count(self) -> Int { @brood.count(fish => fish.is_offered()) }
+
+pub fn Summer.meal(self) -> Food? { @meals.get(@week - 1) }
+
+pub fn Summer.tins_left(self, food: Food) -> Int { food.tins - @meals.count(meal => meal == food) }
+
+pub fn Summer.inspections_left(self) -> Int {
+  inspections_a_week - @brood.count(fish => fish.was_inspected_in(@week))
+}
+
+// The most fish that the neighbors will take this week. They always leave the keeper six.
+pub fn Summer.most_gifts(self) -> Size {
+  spare = @home_count() - room_for_adults
+  if @week == last_week { spare } else { min(spare, gifts_a_week) }
+}
+
+pub fn Summer.feed(edit self, food: Food) {
+  claim identical(@brood, old @brood)
+
+  if @is_over() { fail Refusal.summer_is_over }
+  if @meal() is not none { fail Refusal.already_fed }
+  if @tins_left(food) <= 0 { fail Refusal.out_of_food }
+  @meals.push(food)
+}
+
+// A second look at a fish in the same week is free.
+pub fn Summer.inspect(edit self, id: FishId) {
+  claim are_unmoved(@brood, old @brood)
+
+  @check_in_reach(id)
+  if @brood[id].was_inspected_in(@week) { return }
+  if @inspections_left() <= 0 { fail Refusal.bowl_is_spent }
+  @brood[id].inspection = Inspection { week: @week, length: @brood[id].length }
+}
+
+pub fn Summer.set_plan(edit self, id: FishId, plan: Plan) {
+  claim are_unmoved(@brood, old @brood)
+
+  @check_in_reach(id)
+  @brood[id].plan = plan
+}
+
+fn Summer.check_in_reach(self, id: FishId) {
+  if @is_over() { fail Refusal.summer_is_over }
+  if not @brood[id].is_home() { fail Refusal.given_away }
+}
+
+// What stops the week from ending, if anything does.
+pub fn Summer.obstacle(self) -> Refusal? {
+  if @is_over() { return :summer_is_over }
+  if @meal() is none { return :not_fed }
+  if @week == last_week and @offered_count() < @most_gifts() { return :too_many_kept }
+  none
+}
+
+// All that the neighbors are shown: each offered fish, as it looks today.
+fn Summer.pail(self) -> List<Look?> {
+  claim filled(result) == @offered_count()
+  claim result.size == brood_size and every id, fish in @brood {
+    result[id] == if fish.is_offered() { some(fish.look(@week)) } else { none }
+  }
+
+  @brood.map(fish => if fish.is_offered() { some(fish.look(@week)) } else { none })
+}
+
+// Who would take each fish, if the week ended now.
+fn Summer.takers(self) -> List<Neighbor?> { neighbors.share_out(@pail(), @week, @most_gifts()) }
+
+// How full the pond will be on this food, once the neighbors have taken their fish.
+pub fn Summer.crowding(self, food: Food) -> Int {
+  takers = @takers()
+  staying = @brood.filter(fish => fish.is_home() and takers[fish.id] is none)
+  growth.crowding(staying.map(fish => fish.length), food)
+}
+
+// The neighbors choose, and then every fish grows for a week in whichever pond it's in.
+pub fn Summer.end_week(edit self) {
+  claim fails == (old @obstacle() is not none)
+  claim if fails { identical(self, old self) } else { @week == old @week + 1 }
+  claim are_same_fish(@brood, old @brood)
+
+  // Where a fish goes follows from the pail, and so from nothing that's hidden.
+  claim if succeeds {
+    every id, taker in neighbors.share_out(old @pail(), old @week, old @most_gifts()) {
+      @brood[id].pond == destination((old @brood)[id], taker)
+    }
+  }
+
+  // Nobody loses a fish that they didn't offer, whether they're the keeper or a neighbor.
+  claim every id, fish in old @brood { fish.is_offered() or @brood[id].pond == fish.pond }
+
+  if @obstacle() is some(refusal) { fail refusal }
+  food = @meal() else panic("hunger is an obstacle")
+  rate = growth.growth_rate(@crowding(food), food)
+  @brood = a_week_later(@brood, @takers(), @week, rate)
+  @week += 1
+}
+
+spec fn destination(fish: Fish, taker: Neighbor?) -> Pond {
+  if taker is some(neighbor) { :neighbor(neighbor) } else { fish.pond }
+}
+
+fn a_week_later(brood: [Fish], takers: [Neighbor?], week: Week, home_rate: u8) -> List<Fish> {
+  proved require takers.size == brood.size
+  proved require every id, taker in takers { taker is none or brood[id].is_home() }
+  claim are_same_fish(result, brood) and at_home(result) == at_home(brood) - filled(takers)
+  claim every id, fish in result { fish.pond == destination(brood[id], takers[id]) }
+
+  var later = List<Fish>()
+  for id, fish in brood { later.push(fish.a_week_later(takers[id], week, home_rate)) }
+  later
+}
