@@ -36,7 +36,7 @@ fn pigment_depth(seed: u16, patch: Patch) -> Int {
   (row, column) = (F64(patch / columns), F64(patch % columns))
   height = 1.0 - (column - 4.5).abs() / 4.5
   clouds = noise.smooth(seed, row / 6.0, column / 5.0)
-  (360.0 + 330.0 * height + 720.0 * clouds).to_int_clamped(0, deepest_pigment)
+  (290.0 + 420.0 * height + 750.0 * clouds).to_int_clamped(0, deepest_pigment)
 }
 
 pub fn Genes.is_uncovered(self, patch: Patch, week: Week) -> Bool {
@@ -78,7 +78,7 @@ pub proof fn pigment_hides_everything(genes: Genes, other: Pattern, week: Week) 
 // The parents of the first brood are middling, which leaves something to breed for.
 pub fn Genes.wild(edit rng: Rng) -> Genes {
   Genes {
-    pattern: Pattern { ..Pattern.wild(edit rng), spread: 0 },
+    pattern: Pattern { ..Pattern.wild(edit rng), spread: 1 },
     pigment_seed: u16.wrap(rng.next()),
     pace: rng.between(118, 130),
     tail: rng.between(70, 82),

@@ -28,7 +28,7 @@ fn Pattern.redness(self, patch: Patch) -> F64 {
     depth = max(depth, F64(blotch.radius) - distance)
   }
 
-  fraying = noise.smooth(@seed, along / 7.0, across / 6.0) - 0.5
+  fraying = noise.smooth(@seed, (along + across) / 10.0, (along - across) / 10.0) - 0.5
   depth + F64(@spread) + 9.0 * fraying
 }
 
@@ -44,8 +44,13 @@ pub fn Pattern.cross(mother: Pattern, father: Pattern, edit rng: Rng) -> Pattern
     choices[rng.below(choices.size)]
   })
 
-  spreads = [mother.spread, father.spread, wild_spread(edit rng), wild_spread(edit rng)]
-  Pattern { blotches, spread: spreads[rng.below(spreads.size)], seed: u16.wrap(rng.next()) }
+  spread = match rng.below(7) {
+    0 => mother.spread
+    1 => father.spread
+    else => wild_spread(edit rng)
+  }
+
+  Pattern { blotches, spread, seed: u16.wrap(rng.next()) }
 }
 
 // The first blotch's place is the head, and the last one's is the root of the tail.
@@ -59,5 +64,5 @@ fn wild_blotch(place: Int, edit rng: Rng) -> Blotch {
 
 // Most comets turn out nearly all red or nearly all white, so a good pattern is a find.
 fn wild_spread(edit rng: Rng) -> i8 {
-  i8(if rng.chance(0.6) { rng.between(4, 22) } else { rng.between(-15, -3) })
+  i8(if rng.chance(0.6) { rng.between(9, 20) } else { rng.between(-14, -6) })
 }

@@ -1,0 +1,36 @@
+import ./look { Shade, showing }
+
+// A white fish, with a red band across each row that's marked with a #.
+pub fn banded(marks: Str) -> Look {
+  skin = List.filled_by(patch_count, patch => {
+    if marks.bytes.get(patch / columns) == '#' { Shade.red } else { Shade.white }
+  })
+
+  Look { skin, length: 140, tail: 80 }
+}
+
+expect variety_of(banded("")) == :snow
+expect variety_of(banded("..#######")) == :red_cap
+expect variety_of(banded("......####")) == :frost
+expect variety_of(banded("....######")) == :sarasa
+expect variety_of(banded("###....###")) == :two_step
+expect variety_of(banded("##.....###")) == :frost
+expect variety_of(banded("###....###....###")) == :stepping_stones
+expect variety_of(showing(red: 225, white: 75)) == :sarasa
+expect variety_of(showing(red: 228, white: 72)) == :ember
+expect variety_of(showing(red: 285, white: 15)) == :scarlet
+
+test "red on opposite flanks is two markings, and a fleck is none" {
+  var look = banded("")
+  for row in 0..30 {
+    look.skin[row * columns] = :red
+    look.skin[row * columns + 9] = :red
+  }
+
+  look.skin[155] = :red
+  expect variety_of(look) == :two_step
+}
+
+expect judge(banded("###....###")) == Card { variety: :two_step, size_points: 20, tail_points: 10 }
+expect judge(Look { ..banded(".####"), length: 175, tail: 110 }).total() == 100
+expect judge(Look { ..banded(""), length: 90, tail: 50 }).total() == 5
