@@ -5,10 +5,8 @@ import ../noise { mix }
 import ../rules/look { Look, Shade, body_rows, columns }
 import ./pen { Pen, fill_oval, placed, sheet_of, trace_line }
 import ./point { Point }
+import ./pose { Pose }
 import ./skin { Mold }
-
-// `stroke` is the phase of the tail's beat, and `bend` is how far the body is curled into a turn.
-pub data Pose { center: Point, heading: F64, size: F64, stroke: F64 = 0.0, bend: F64 = 0.0 }
 
 pub data Sprite { look: Look, body: HTMLCanvasElement }
 
@@ -51,11 +49,6 @@ pub fn draw_shadow(pen: Pen, look: Look, pose: Pose, color: Str) {
     trace_line(pen, flanks[0] + tail + flanks[1].reversed())
     pen.fill()
   })
-}
-
-// A wave runs down the fish, and grows as it goes. `along` runs on past 1 into the tail.
-fn Pose.angle_at(self, along: F64) -> F64 {
-  (0.04 + 0.24 * along) * (@stroke - 3.6 * along).sin() - @bend * (along - 0.3)
 }
 
 fn spine(pose: Pose, segments: Int) -> List<Joint> {

@@ -1,9 +1,10 @@
 import browser
 import math { pi }
 import ../rules/look { Look }
-import ../scene/comet { Pose, Sprite }
+import ../scene/comet { Sprite }
 import ../scene/pen { pen_of }
 import ../scene/point { Point }
+import ../scene/pose { Pose }
 import ../scene/skin { Mold }
 
 pub var mold = Mold()

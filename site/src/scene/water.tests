@@ -1,0 +1,45 @@
+fn stocked(count: Size, size: F64, aspect: F64 = 2.0) -> Water {
+  var water = Water()
+  water.basin = Basin(aspect)
+  water.stock(Map.of(List.filled_by(count, id => id), id => (id, size)))
+  water
+}
+
+fn run(edit water: Water, seconds: Int, held: Int? = none) {
+  for _ in 0..20 * seconds { water.advance(0.05, held) }
+}
+
+test "fish stay in the water, and don't get stuck at its edge" {
+  var water = stocked(8, each(50.0, 120.0), aspect: each(0.9, 2.6))
+  run(edit water, 60)
+  before = copy water.swimmers
+  run(edit water, 3)
+  for i, swimmer in water.swimmers {
+    expect water.basin.outness(swimmer.pose.center) < 1.0
+    expect swimmer.pose.center.distance_to(before[i].pose.center) > 10.0
+  }
+}
+
+test "the food is all eaten" {
+  var water = stocked(6, each(50.0, 120.0))
+  water.scatter_food()
+  expect water.crumbs.size == 18
+  run(edit water, 40)
+  expect water.crumbs.is_empty()
+}
+
+test "restocking takes out only the fish that left, and the others stay where they were" {
+  var water = stocked(3, 50.0)
+  place = water.swimmers[2].pose.center
+  water.stock(Map.of([0, 2], id => (id, 60.0)))
+  expect water.swimmers.map(swimmer => (swimmer.id, swimmer.pose.size)) == [(0, 60.0), (2, 60.0)]
+  expect water.swimmer_at(place) == 2 and water.ripples.size == 1
+  expect water.swimmer_at(Point(900.0, 900.0)) is none
+}
+
+test "a fish that's held stays under the pointer" {
+  var water = stocked(5, 50.0)
+  place = water.swimmers[3].pose.center
+  run(edit water, 10, held: 3)
+  expect water.swimmers[3].pose.center.distance_to(place) < 10.0
+}
