@@ -1,7 +1,8 @@
 import random
 import ./rules/genes { Genes }
 import ./rules/summer { Summer }
-import ./views/portrait { Portrait }
+import ./scene/stage { Resident }
+import ./views/pond { PondCanvas }
 
 var brood = hatch().brood
 
@@ -12,9 +13,7 @@ fn hatch() -> Summer {
 }
 
 view Page() {
-  <main style.background-color="#2f5d58">
-    for fish in @brood[..8] {
-      for week in [1, 4, 6, 11] { <Portrait look={fish.look(week)}/> }
-    }
-  </main>
+  live residents = @brood.map(fish => Resident { id: fish.id, look: fish.look(3) })
+
+  <main><PondCanvas setting={:garden} residents={@residents}/></main>
 }

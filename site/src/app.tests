@@ -1,5 +1,5 @@
-import test_tabs { css, open_tab }
+import test_tabs { open_tab, role }
 
-test "eight fish are drawn at four ages each" with test_tabs {
-  expect open_tab("/").count(css(".portrait")) == 32
+test "forty fish swim in the pond" with test_tabs {
+  expect open_tab("/").is_visible(role(:img, "A pond with 40 goldfish"))
 }

@@ -5,9 +5,7 @@ import ../scene/comet { Sprite }
 import ../scene/pen { pen_of }
 import ../scene/point { Point }
 import ../scene/pose { Pose }
-import ../scene/skin { Mold }
-
-pub var mold = Mold()
+import ./animation
 
 // A still picture of a fish. Every fish is drawn at one size, so that its markings can be compared.
 pub view Portrait(look: Look) {
@@ -26,7 +24,7 @@ fn paint(canvas: HTMLCanvasElement, look: Look) {
   size = 140.0
   nose = 160.0 - size * (1.0 + F64(look.tail) / 100.0) / 2.0
   pose = Pose { center: Point(nose + 0.45 * size, 64.0), heading: pi, size, stroke: 4.4 }
-  comet.draw(pen_of(canvas), Sprite(@mold, look), pose)
+  comet.draw(pen_of(canvas), Sprite(animation.mold, look), pose)
 }
 
 pub fn describe(look: Look) -> Text {
