@@ -1,6 +1,50 @@
 @import "stet/look";
 
-/* The build works out the page's colors from this one. `stet doc PAGE-PARTS.look` has the other settings, and the classes. */
-@palette { color: #2a5bd7 }
+@palette { color: #e9b558 }
 
-.pond { display: block; width: 100%; aspect-ratio: 2 }
+:root {
+  --background: #0e1a18;
+  --card: #152523;
+  --popover: #152523;
+  --foreground: #f3ecdc;
+  --muted-foreground: #b0bdb2;
+  --border: #29403b;
+  --water: #173b3b;
+  --gold: #f2c464;
+  --sky: #8fd0f0;
+  --coral: #ff8f6b;
+  --font-heading: "Iowan Old Style", "Palatino Linotype", Palatino, Georgia, "Liberation Serif", serif;
+  --font-size: 14px;
+  --radius: 10px;
+}
+
+h1, h2, h3 { margin: 0; font-weight: 400; letter-spacing: 0 }
+h2 { font-size: 1.3rem }
+p, dl, dd, figure { margin: 0 }
+small, dt { color: var(--muted-foreground) }
+
+.page { max-width: 110rem; margin: 0 auto; padding: 0 20px 16px }
+
+.masthead { display: flex; flex-wrap: wrap; align-items: center; gap: 4px 16px; padding: 10px 0 }
+.masthead h1 { margin-right: auto; font-size: 1.8rem }
+.masthead em { color: var(--gold) }
+
+.calendar { display: flex; align-items: center; gap: 5px }
+.calendar span { margin-right: 6px }
+.calendar i { width: 8px; height: 8px; border-radius: 50%; background: var(--border) }
+.calendar .past { background: #9a7636 }
+.calendar .now { background: var(--gold); box-shadow: 0 0 0 3px #f2c46440 }
+
+/* Each screen has a pond, with its fish listed below it and a panel beside them both. */
+.screen { display: grid; grid-template: auto 1fr / minmax(0, 1fr) 340px; gap: 10px 22px }
+.screen > aside { display: flex; flex-direction: column; gap: 16px; grid-area: 1 / 2 / 3 }
+.screen > aside section { display: grid; gap: 7px }
+
+.pond { display: block; width: 100%; height: clamp(340px, 100dvh - 372px, 44vw); border-radius: 16px }
+
+@media (max-width: 900px) {
+  .page { padding-inline: 12px }
+  .masthead h1 { width: 100%; font-size: 1.6rem }
+  .screen { display: flex; flex-direction: column; gap: 14px }
+  .pond { height: min(92vw, 440px) }
+}

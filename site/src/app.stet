@@ -1,19 +1,26 @@
-import random
-import ./rules/genes { Genes }
-import ./rules/summer { Summer }
-import ./scene/stage { Resident }
-import ./views/pond { PondCanvas }
-
-var brood = hatch().brood
-
-fn hatch() -> Summer {
-  var rng = random.new(Random.below(1_000_000))
-  (mother, father) = (Genes.wild(edit rng), Genes.wild(edit rng))
-  Summer.hatch(mother, father, edit rng)
-}
+import widgets/toasts
+import ./game
+import ./rules/calendar { last_week }
+import ./views/garden { Garden }
 
 view Page() {
-  live residents = @brood.map(fish => Resident { id: fish.id, look: fish.look(3) })
+  <div class="page dark">
+    <header class="masthead">
+      <h1>"Comets " <em>"Before Their Colors"</em></h1>
+      <Calendar/>
+    </header>
+    <Garden/>
+    <toasts.ToastList/>
+  </div>
+}
 
-  <main><PondCanvas setting={:garden} residents={@residents}/></main>
+view Calendar() {
+  <div class="calendar">
+    <span>
+      if game.summer.is_over() { "Summer's end" } else { "Week {game.summer.week} of {last_week}" }
+    </span>
+    for week in 1..=last_week {
+      <i class.past={week < game.summer.week} class.now={week == game.summer.week}></i>
+    }
+  </div>
 }

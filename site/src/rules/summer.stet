@@ -1,4 +1,5 @@
 // One brood's summer, and all that the keeper can do in it.
+import json { Json }
 import random { Rng }
 import ./calendar { Week, last_week, summers_end }
 import ./fish { Fish, Inspection, Plan, Pond }
@@ -32,6 +33,8 @@ pub type Summer {
   claim @brood.size == brood_size and every id, fish in @brood { fish.id == id }
   claim at_home(@brood) >= room_for_adults
   claim if @week == summers_end { at_home(@brood) == room_for_adults }
+
+pub Summer is Json
 
 fn at_home(brood: [Fish]) -> Int { brood.count(fish => fish.is_home()) }
 

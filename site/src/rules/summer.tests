@@ -128,3 +128,12 @@ test "whatever is offered, the ponds share the forty fish, and no patch changes 
     }
   }
 }
+
+// A brood that's easy to do sums on. Each fish is 50 mm long, and grows 10 mm in a week.
+pub fn even_summer() -> Summer {
+  Summer {
+    brood: some_summer(1).brood.map(fish => {
+      Fish { ..fish, name: "Fry {fish.id}", length: 50, genes: Genes { ..fish.genes, vigor: 10 } }
+    }),
+  }
+}

@@ -3,8 +3,15 @@ import ../scene/scenery { Setting }
 import ../scene/stage { Resident, Stage }
 import ./animation
 
-pub view PondCanvas(setting: Setting, residents: List<Resident>) {
+// Food is scattered on the water whenever `is_fed` turns true.
+pub view PondCanvas(setting: Setting, residents: List<Resident>, is_fed: Bool = false) {
   var stage = Stage(setting)
+
+  task scatter_food {
+    run while is_fed
+
+    @stage.water.scatter_food()
+  }
 
   fn run(canvas: HTMLCanvasElement) {
     await animation.animate(canvas, (pen, seconds) => {

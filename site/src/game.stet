@@ -1,0 +1,25 @@
+// The game that's being played, which is saved after every move.
+import random
+import storage
+import widgets/toasts
+import ./rules/genes { Genes }
+import ./rules/growth { Food }
+import ./rules/summer { Refusal, Summer }
+
+var first_summer = hatch()
+live saved = storage.slot("comets", @first_summer)
+pub live summer = @saved.value
+
+fn hatch() -> Summer {
+  var rng = random.new(Random.below(1_000_000))
+  (mother, father) = (Genes.wild(edit rng), Genes.wild(edit rng))
+  Summer.hatch(mother, father, edit rng)
+}
+
+pub fn feed(food: Food) { play(it => it.feed(food)) }
+
+pub fn end_week() { play(it => it.end_week()) }
+
+fn play(move: pure fn(edit Summer) fails Refusal) {
+  @saved.change(it => move(edit it)) catch refusal { toasts.show(refusal.message) }
+}

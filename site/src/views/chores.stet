@@ -1,0 +1,69 @@
+// The week's work, in the order that it's usually done.
+import icons { Icon }
+import ../game
+import ../rules/calendar { last_week }
+import ../rules/growth { Food, growth_rate }
+
+pub view Chores() {
+  <aside class="chores" aria-label="This week">
+    <Feeding/>
+    <WeeksEnd/>
+  </aside>
+}
+
+table effect(food: Food) -> Str {
+  :flakes     => "Plain fare"
+  :bloodworms => "Rich, but foul the water"
+  :duckweed   => "Lean, but cleans the water"
+}
+
+view Feeding() {
+  <section>
+    <h2>"Feed them"</h2>
+    <div class="foods">
+      for food in Food.all {
+        tins = game.summer.tins_left(food)
+        <button
+          class="plain food"
+          aria-label="Feed {food.name}"
+          aria-pressed={game.summer.meal() == food}
+          disabled={game.summer.meal() is not none or tins == 0}
+          on.click={game.feed(food)}
+        >
+          <strong>{food.label}</strong>
+          <small>{effect(food)}</small>
+          <small class="tins">
+            if food == :flakes { "Plenty" } else { "{tins} left" }
+          </small>
+        </button>
+      }
+    </div>
+  </section>
+}
+
+view WeeksEnd() {
+  live food = game.summer.meal() else Food.flakes
+  live crowding = game.summer.crowding(@food)
+  live obstacle = game.summer.obstacle()
+
+  <section class="weeks-end" class.crowded={@crowding > 100}>
+    <dl class="forecast">
+      <div><dt>"Pond"</dt><dd>"{@crowding}% full"</dd></div>
+      <div><dt>"Growth on {@food.name}"</dt><dd>"{growth_rate(@crowding, @food)}%"</dd></div>
+    </dl>
+    <div class="gauge"><span style.width="{min(100, @crowding / 2)}%"></span></div>
+    <button class="primary" disabled={@obstacle is not none} on.click={game.end_week()}>
+      if game.summer.week == last_week { "End the summer" } else { "End the week" }
+      <Icon name={icons.arrow_right}/>
+    </button>
+    <small class="advice">
+      if @obstacle is some(obstacle) {
+        {obstacle.message}
+      } else if @crowding > 100 {
+        "Growth lost to crowding is never made up."
+      } else {
+        "There's room for them all to grow."
+      }
+    </small>
+  </section>
+}
