@@ -42,6 +42,17 @@ small, dt { color: var(--muted-foreground) }
 
 .pond { display: block; width: 100%; height: clamp(340px, 100dvh - 372px, 44vw); border-radius: 16px }
 
+.portrait { display: block; width: 100%; height: auto }
+
+.news {
+  display: grid;
+  align-content: center;
+  min-height: 4.4rem;
+  padding-left: 12px;
+  border-left: 2px solid var(--gold);
+  font: italic 1.02rem / 1.35 var(--font-heading);
+}
+
 @media (max-width: 900px) {
   .page { padding-inline: 12px }
   .masthead h1 { width: 100%; font-size: 1.6rem }

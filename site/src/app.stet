@@ -2,9 +2,10 @@ import widgets/toasts
 import ./game
 import ./rules/calendar { last_week }
 import ./views/garden { Garden }
+import ./views/tools
 
 view Page() {
-  <div class="page dark">
+  <div class="page dark" on.keydown={tools.hear(event)}>
     <header class="masthead">
       <h1>"Comets " <em>"Before Their Colors"</em></h1>
       <Calendar/>

@@ -2,9 +2,10 @@
 import random
 import storage
 import widgets/toasts
+import ./rules/fish { Plan }
 import ./rules/genes { Genes }
 import ./rules/growth { Food }
-import ./rules/summer { Refusal, Summer }
+import ./rules/summer { FishId, Refusal, Summer }
 
 var first_summer = hatch()
 live saved = storage.slot("comets", @first_summer)
@@ -17,6 +18,15 @@ fn hatch() -> Summer {
 }
 
 pub fn feed(food: Food) { play(it => it.feed(food)) }
+
+// Choosing the plan that a fish already has takes it back.
+pub fn toggle_plan(id: FishId, plan: Plan) {
+  play(it => it.set_plan(id, if it.brood[id].plan == plan { :undecided } else { plan }))
+}
+
+pub fn offer_undecided() { play(it => it.change_plans(:undecided, :offer)) }
+
+pub fn withdraw_offers() { play(it => it.change_plans(:offer, :undecided)) }
 
 pub fn end_week() { play(it => it.end_week()) }
 

@@ -108,6 +108,16 @@ pub fn Summer.set_plan(edit self, id: FishId, plan: Plan) {
   @brood[id].plan = plan
 }
 
+// Changes the plan of every fish at home whose plan is `from`.
+pub fn Summer.change_plans(edit self, from: Plan, to: Plan) {
+  claim are_unmoved(@brood, old @brood)
+
+  if @is_over() { fail Refusal.summer_is_over }
+  for id in 0..brood_size {
+    if @brood[id].is_home() and @brood[id].plan == from { @set_plan(id, to) }
+  }
+}
+
 fn Summer.check_in_reach(self, id: FishId) {
   if @is_over() { fail Refusal.summer_is_over }
   if not @brood[id].is_home() { fail Refusal.given_away }

@@ -137,3 +137,8 @@ pub fn even_summer() -> Summer {
     }),
   }
 }
+
+pub fn with_fish(take summer: Summer, id: FishId, change: fn(edit Fish)) -> Summer {
+  change(edit summer.brood[id])
+  summer
+}

@@ -18,6 +18,10 @@
 .food[aria-pressed="true"] { border-color: var(--gold); background: #33301c; opacity: 1 }
 .tins { margin-top: auto; color: var(--gold) }
 
+.callers { margin: 0; padding: 0; list-style: none; color: var(--muted-foreground) }
+.callers strong { color: var(--foreground) }
+.offers { color: var(--sky) }
+
 .weeks-end { --level: #86c9a0; padding-top: 12px; border-top: 1px solid var(--border) }
 .crowded { --level: var(--coral) }
 .forecast { display: flex; justify-content: space-between }

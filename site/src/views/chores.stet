@@ -3,10 +3,14 @@ import icons { Icon }
 import ../game
 import ../rules/calendar { last_week }
 import ../rules/growth { Food, growth_rate }
+import ../rules/neighbors { callers }
+import ./news { News }
 
 pub view Chores() {
   <aside class="chores" aria-label="This week">
+    <News/>
     <Feeding/>
+    <Giving/>
     <WeeksEnd/>
   </aside>
 }
@@ -38,6 +42,42 @@ view Feeding() {
         </button>
       }
     </div>
+  </section>
+}
+
+view Giving() {
+  live offered = game.summer.offered_count()
+  live most = game.summer.most_gifts()
+  live has_undecided = game.summer.brood.any(fish => fish.is_home() and fish.plan == :undecided)
+
+  <section>
+    <h2>"Give some away"</h2>
+    if @most == 0 {
+      <p class="muted">"You're down to your six. Now there's only feeding and waiting."</p>
+    } else {
+      <ul class="callers">
+        for neighbor in callers(game.summer.week) {
+          <li><strong>{neighbor.title}</strong> " wants {neighbor.taste}."</li>
+        }
+      </ul>
+      <p class="offers">
+        if game.summer.week == last_week {
+          "{@offered} on offer, and {@most} must go."
+        } else if @offered > @most {
+          "{@offered} on offer. They'll pick the {@most} they like best."
+        } else {
+          "{@offered} on offer. They'll take up to {@most} this week."
+        }
+      </p>
+      <div class="row">
+        <button class="small" disabled={not @has_undecided} on.click={game.offer_undecided()}>
+          "Offer all but keepers"
+        </button>
+        <button class="small ghost" disabled={@offered == 0} on.click={game.withdraw_offers()}>
+          "Take offers back"
+        </button>
+      </div>
+    }
   </section>
 }
 

@@ -1,0 +1,59 @@
+import test_tabs { css, open_tab, role }
+import ../keeper { open_game, pass_week }
+import ../rules/summer { even_summer, play_week, with_fish }
+
+with test_tabs
+
+test "offered fish go to the neighbors who like them, and leave the pond" {
+  tab = open_game(with_fish(even_summer(), 3, fish => fish.genes.tail = 110))
+  tab.click("Offer")
+  for name in ["Fry 3", "Fry 1", "Fry 8"] { tab.click(name) }
+  expect tab.texts(css(".callers li"))
+    == ["Old Bram wants the biggest fish.", "Little Pia wants the longest tail."]
+  expect tab.is_visible("3 on offer. They'll take up to 6 this week.")
+  expect tab.texts(css(".forecast dd")) == ["60% full", "100%"]
+  pass_week(tab)
+  expect tab.texts(css(".news p"))
+    == ["Old Bram took Fry 1 and Fry 8.", "Little Pia took Fry 3.", "You have 37 left."]
+  expect tab.texts(css(".roster .name"))[..3] == ["Fry 0", "Fry 2", "Fry 4"]
+  expect tab.is_visible(role(:img, "A pond with 37 goldfish"))
+  pass_week(tab)
+  expect tab.texts(css(".news p")) == ["Nobody took a fish last week.", "You have 37 left."]
+}
+
+test "keepers are left out of an offer of the rest, and a second pick undoes the first" {
+  tab = open_game(even_summer())
+  tab.press("k")
+  for name in ["Fry 4", "Fry 5", "Fry 6", "Fry 5"] { tab.click(name) }
+  tab.click("Offer all but keepers")
+  expect tab.is_visible("38 on offer. They'll pick the 6 they like best.")
+  expect tab.texts(css(".forecast dd"))[0] == "55% full"
+  tab.click("Take offers back")
+  expect tab.count(css(".plan-offer")) == 0
+  expect tab.texts(css(".plan-keep .name")) == ["Fry 4", "Fry 6"]
+}
+
+test "the summer can't end until all but six are on offer" {
+  var summer = even_summer()
+  for _ in 1..10 { play_week(edit summer, []) }
+  tab = open_game(summer)
+  tab.click("Feed flakes")
+  tab.click("Keep")
+  for id in 0..7 { tab.click("Fry {id}") }
+  tab.click("Offer all but keepers")
+  expect tab.is_visible("33 on offer, and 34 must go.") and tab.is_disabled("End the summer")
+  tab.press("o")
+  tab.click("Fry 0")
+  expect tab.is_enabled("End the summer")
+}
+
+test "two tabs share one pond" {
+  first = open_game(even_summer())
+  second = open_tab("/")
+  second.set_frame_rate(2)
+  first.click("Feed flakes")
+  second.click("Offer all but keepers")
+  expect second.is_disabled("Feed duckweed")
+  first.click("End the week")
+  expect first.is_visible("You have 34 left.") and second.is_visible("You have 34 left.")
+}

@@ -1,0 +1,38 @@
+.roster {
+  --across: 10;
+  display: grid;
+  grid-template-columns: repeat(var(--across), minmax(0, 1fr));
+  gap: 5px;
+  margin: 10px 0 0;
+  padding: 0;
+  list-style: none;
+}
+
+.thinned { --across: 8 }
+.few { --across: 6 }
+
+button {
+  position: relative;
+  display: block;
+  width: 100%;
+  padding: 2px;
+  border: 1px solid var(--border);
+  border-radius: 8px;
+  background: var(--card);
+  text-align: center;
+}
+
+button:hover { background: var(--water) }
+button::after { position: absolute; top: 0; left: 4px; font-size: 0.8rem }
+.plan-keep { border-color: var(--gold); color: var(--gold) }
+.plan-keep::after { content: "★" }
+.plan-offer { border: 1px dashed var(--sky); color: var(--sky) }
+.plan-offer::after { content: "➜" }
+
+.name { display: block; font-size: 0.78rem }
+.unseen { display: grid; place-items: center; aspect-ratio: 5 / 2; color: #6b8078; font: italic 1.1rem var(--font-heading) }
+
+@media (max-width: 900px) {
+  .roster { --across: 5 }
+  .few { --across: 3 }
+}

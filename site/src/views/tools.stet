@@ -1,0 +1,38 @@
+// What a click on a fish does.
+import icons { Icon }
+import widgets/shortcuts
+
+pub table Tool | label: Str | keys: Str | hint: Str {
+  keep         | "Keep"     | "k"       | "Pick the fish you hope to keep. Pick again to undo."
+  offer        | "Offer"    | "o"       | "Pick fish to offer to the neighbors. Pick again to undo."
+}
+
+pub var in_hand = Tool.offer
+var listener = shortcuts.Listener()
+
+pub fn hear(event: KeyEvent) {
+  commands =
+    Tool.all.map(tool => shortcuts.Command { id: tool, label: tool.label, keys: tool.keys })
+  @in_hand = @listener.press(event, commands) else return
+}
+
+pub view Toolbar() {
+  <div class="row">
+    <div class="segmented" role="group" aria-label="What picking a fish does">
+      for tool in Tool.all {
+        <button
+          aria-pressed={tool == @in_hand}
+          aria-keyshortcuts={tool.keys}
+          on.click={@in_hand = tool}
+        >
+          match tool {
+            :keep => <Icon name={icons.star}/>
+            :offer => <Icon name={icons.gift}/>
+          }
+          {tool.label}
+        </button>
+      }
+    </div>
+    <span class="muted">{@in_hand.hint}</span>
+  </div>
+}
