@@ -8,6 +8,9 @@
   --popover: #152523;
   --foreground: #f3ecdc;
   --muted-foreground: #b0bdb2;
+  --muted: #1a2d2a;
+  --secondary: #263f3a;
+  --accent: #32514a;
   --border: #29403b;
   --water: #173b3b;
   --gold: #f2c464;
@@ -18,7 +21,7 @@
   --radius: 10px;
 }
 
-h1, h2, h3 { margin: 0; font-weight: 400; letter-spacing: 0 }
+h1, h2, h3 { margin: 0; font-family: var(--font-heading); font-weight: 400; letter-spacing: 0 }
 h2 { font-size: 1.3rem }
 p, dl, dd, figure { margin: 0 }
 small, dt { color: var(--muted-foreground) }
@@ -40,9 +43,12 @@ small, dt { color: var(--muted-foreground) }
 .screen > aside { display: flex; flex-direction: column; gap: 16px; grid-area: 1 / 2 / 3 }
 .screen > aside section { display: grid; gap: 7px }
 
-.pond { display: block; width: 100%; height: clamp(340px, 100dvh - 372px, 44vw); border-radius: 16px }
+.pond { display: block; width: 100%; height: clamp(340px, 100dvh - 356px, 44vw); border-radius: 16px }
 
 .portrait { display: block; width: 100%; height: auto }
+
+.facts div { display: flex; align-items: baseline; justify-content: space-between; gap: 16px; padding: 4px 0; border-bottom: 1px solid var(--border) }
+.facts dd { text-align: right }
 
 .news {
   display: grid;

@@ -19,6 +19,10 @@ fn hatch() -> Summer {
 
 pub fn feed(food: Food) { play(it => it.feed(food)) }
 
+pub fn inspect(id: FishId) { play(it => it.inspect(id)) }
+
+pub fn set_plan(id: FishId, plan: Plan) { play(it => it.set_plan(id, plan)) }
+
 // Choosing the plan that a fish already has takes it back.
 pub fn toggle_plan(id: FishId, plan: Plan) {
   play(it => it.set_plan(id, if it.brood[id].plan == plan { :undecided } else { plan }))

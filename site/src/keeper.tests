@@ -1,7 +1,9 @@
 // What the page tests share.
 import json
 import test_tabs { BrowserTab, open_blank_tab }
+import ./rules/look { Shade }
 import ./rules/summer { Summer }
+import ./scene/skin { shade_of }
 
 pub fn open_game(summer: Summer) -> BrowserTab {
   tab = open_blank_tab()
@@ -13,6 +15,13 @@ pub fn open_game(summer: Summer) -> BrowserTab {
 
 pub fn saved_summer(tab: BrowserTab) -> Summer {
   json.decode<Summer>(tab.stored(:local, "comets") else panic("nothing is saved"))
+}
+
+// The shade that a canvas shows at a point, which is given in fractions of its width and height.
+pub fn shade_on(tab: BrowserTab, canvas: Str, x: F64, y: F64) -> Shade? {
+  box = tab.bounding_box(canvas)
+  color = tab.color_at(canvas, x * box.width, y * box.height)
+  shade_of(color.r, color.g, color.b)
 }
 
 pub fn pass_week(tab: BrowserTab) {

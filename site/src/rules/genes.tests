@@ -29,3 +29,11 @@ test "most of a fish's blotches are its parents'" {
   inherited = young.sum(genes => genes.pattern.blotches.count(blotch => known.has(blotch)))
   expect 230 < inherited < 310
 }
+
+// Genes for a fish that will be all red, or else all white.
+pub fn made_plain(genes: Genes, color: Shade) -> Genes {
+  Genes {
+    ..genes,
+    pattern: Pattern { ..genes.pattern, spread: if color == :red { 100 } else { -100 } },
+  }
+}

@@ -20,7 +20,7 @@ data Joint { at: Point, angle: F64 }
 fn Joint.beside(self, distance: F64) -> Point { @at.moved(@angle + pi / 2.0, distance) }
 
 pub fn draw(pen: Pen, sprite: Sprite, pose: Pose) {
-  joints = spine(pose, if pose.size > 120.0 { 32 } else if pose.size > 70.0 { 14 } else { 8 })
+  joints = spine(pose, segments_for(pose))
   placed(pen, pose.center, pose.heading + pi, pose.size, () => {
     for side in [-1.0, 1.0] {
       draw_side_fin(pen, sprite.look, pose, joints, side, along: 0.55, size: 0.2)
@@ -42,13 +42,18 @@ pub fn draw_shadow(pen: Pen, look: Look, pose: Pose, color: Str) {
 
   root = joints[16]
   notch = ray(look, pose, root, columns / 2).last() else panic("a ray has points")
-  tail = ray(look, pose, root, 1) + [notch] + ray(look, pose, root, columns - 1).reversed()
+  tail = ray(look, pose, root, 0) + [notch] + ray(look, pose, root, columns).reversed()
   placed(pen, pose.center.moved(1.0, 6.0 + 0.07 * pose.size), pose.heading + pi, pose.size, () => {
     pen.fill_style = color
     pen.begin_path()
     trace_line(pen, flanks[0] + tail + flanks[1].reversed())
     pen.fill()
   })
+}
+
+// A larger fish needs more pieces to bend smoothly.
+fn segments_for(pose: Pose) -> Int {
+  if pose.size > 120.0 { 32 } else if pose.size > 70.0 { 14 } else { 8 }
 }
 
 fn spine(pose: Pose, segments: Int) -> List<Joint> {
@@ -101,7 +106,7 @@ fn fin_color(shade: Shade, opacity: F64) -> Text {
 fn ray(look: Look, pose: Pose, root: Joint, index: Int) -> List<Point> {
   side = 2.0 * F64(index) / F64(columns) - 1.0
   fork = [0.36, 0.5, 0.7, 0.9, 1.04, 0.94][(index - columns / 2).abs()]
-  steps = if pose.size > 70.0 { 12 } else { 5 }
+  steps = segments_for(pose) * 3 / 4
   step = (0.07 + fork * F64(look.tail) / 100.0) / F64(steps)
   var points: List<Point> = [root.beside(0.034 * side)]
   for i in 0..steps {

@@ -39,6 +39,12 @@ pub fn fill_circle(pen: Pen, center: Point, radius: F64, color: Str) {
   fill_oval(pen, center, radius, radius, 0.0, color)
 }
 
+pub fn stroke_ring(pen: Pen, center: Point, radius: F64) {
+  pen.begin_path()
+  pen.arc(center.x, center.y, radius, 0, tau)
+  pen.stroke()
+}
+
 // Draws with the origin moved to `origin`, the x axis along `angle`, and one unit as `size`.
 pub fn placed(pen: Pen, origin: Point, angle: F64, size: F64, draw: fn()) {
   pen.save()

@@ -49,7 +49,7 @@ fn texel(x: Int, y: Int) -> Texel {
   Texel {
     row: mix(row, scale.row, 0.7 * scaliness).clamp(0.0, F64(body_rows) - 1.001),
     column: mix(column, scale.column, 0.7 * scaliness).clamp(0.0, F64(columns) - 1.001),
-    light: 0.6 + 0.42 * roundness + relief * scaliness - gill_line,
+    light: 0.6 + 0.39 * roundness + relief * scaliness - gill_line,
     gleam: roundness.pow(10.0) * (0.09 + 0.14 * scaliness * glitter * (1.2 - scale.rim)),
     opacity: ease((reach - offset.abs()) * F64(width) / 2.0) * ease((1.0 - along) / 0.04),
   }

@@ -1,7 +1,8 @@
 import ../rules/genes { some_genes }
 
-// Names a pixel's color as a person would.
-pub fn shade_of(red: Int, green: Int, blue: Int) -> Shade {
+// Names a pixel's color as a person would. Water has no shade.
+pub fn shade_of(red: Int, green: Int, blue: Int) -> Shade? {
+  if red <= green { return none }
   if blue > 130 { :white } else if red > 2 * green { :red } else { :bronze }
 }
 

@@ -1,11 +1,10 @@
 // Puts a pond together on a canvas, a frame at a time.
 import browser
-import math { tau }
 import ../rules/look { Look }
 import ./basin { Basin }
 import ./comet { Sprite }
 import ./glimmer
-import ./pen { Pen, fill_circle, sheet_of }
+import ./pen { Pen, fill_circle, sheet_of, stroke_ring }
 import ./scenery { Scenery, Setting }
 import ./skin { Mold }
 import ./water { Water, ripple_seconds }
@@ -93,10 +92,6 @@ fn Stage.draw_surface(self, pen: Pen) {
   for ripple in @water.ripples {
     spread = ripple.age / ripple_seconds
     pen.stroke_style = "rgb(225 255 245 / {0.4 * (1.0 - spread) * (1.0 - spread)})"
-    for reach in [44.0, 28.0] {
-      pen.begin_path()
-      pen.arc(ripple.at.x, ripple.at.y, 3.0 + reach * spread, 0, tau)
-      pen.stroke()
-    }
+    for reach in [44.0, 28.0] { stroke_ring(pen, ripple.at, 3.0 + reach * spread) }
   }
 }

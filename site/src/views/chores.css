@@ -18,6 +18,11 @@
 .food[aria-pressed="true"] { border-color: var(--gold); background: #33301c; opacity: 1 }
 .tins { margin-top: auto; color: var(--gold) }
 
+.dips { display: flex; align-items: center; gap: 5px }
+.dips i { width: 18px; height: 18px; border: 2px solid #f2eee2; border-radius: 50%; background: #4a7ea6 }
+.dips .spent { opacity: 0.18 }
+.dips span { margin-left: 6px; color: var(--muted-foreground) }
+
 .callers { margin: 0; padding: 0; list-style: none; color: var(--muted-foreground) }
 .callers strong { color: var(--foreground) }
 .offers { color: var(--sky) }
@@ -25,7 +30,7 @@
 .weeks-end { --level: #86c9a0; padding-top: 12px; border-top: 1px solid var(--border) }
 .crowded { --level: var(--coral) }
 .forecast { display: flex; justify-content: space-between }
-.forecast div { display: flex; gap: 6px }
+.forecast div { display: flex; align-items: baseline; gap: 6px }
 .forecast dd { color: var(--level); font-weight: 600 }
 .weeks-end button { height: 42px; margin-top: 4px }
 .advice { text-align: center }

@@ -4,12 +4,14 @@ import ../game
 import ../rules/calendar { last_week }
 import ../rules/growth { Food, growth_rate }
 import ../rules/neighbors { callers }
+import ../rules/summer { inspections_a_week }
 import ./news { News }
 
 pub view Chores() {
   <aside class="chores" aria-label="This week">
     <News/>
     <Feeding/>
+    <Looking/>
     <Giving/>
     <WeeksEnd/>
   </aside>
@@ -42,6 +44,18 @@ view Feeding() {
         </button>
       }
     </div>
+  </section>
+}
+
+view Looking() {
+  live left = game.summer.inspections_left()
+
+  <section>
+    <h2>"Inspect a few"</h2>
+    <p class="dips">
+      for dip in 0..inspections_a_week { <i class.spent={dip >= @left}></i> }
+      <span>"{@left.with_noun("look", "looks")} in the bowl left"</span>
+    </p>
   </section>
 }
 

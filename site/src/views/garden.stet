@@ -1,8 +1,10 @@
 // The keeper's own pond, during the summer.
 import ../game
+import ../rules/calendar { Week }
 import ../rules/fish { fish_in }
 import ../rules/summer { FishId }
 import ../scene/stage { Resident }
+import ./bowl { Inspection }
 import ./chores { Chores }
 import ./pond { PondCanvas }
 import ./roster { Roster }
@@ -12,8 +14,18 @@ pub view Garden() {
   live shoal = fish_in(game.summer.brood, :home)
   live residents = @shoal.map(fish => Resident { id: fish.id, look: fish.look(game.summer.week) })
 
+  // The week is kept too, so that the bowl empties if another tab moves on to the next.
+  var in_bowl: (FishId, Week)? = none
+
+  fn inspect(id: FishId) {
+    game.inspect(id)
+    week = game.summer.week
+    if game.summer.brood[id].was_inspected_in(week) { @in_bowl = (id, week) }
+  }
+
   fn use_tool(id: FishId) {
     match tools.in_hand {
+      :inspect => inspect(id)
       :keep => game.toggle_plan(id, :keep)
       :offer => game.toggle_plan(id, :offer)
     }
@@ -26,5 +38,8 @@ pub view Garden() {
       <Roster shoal={@shoal} on.pick={use_tool(value)}/>
     </section>
     <Chores/>
+    if @in_bowl is some((id, week)) and week == game.summer.week {
+      <Inspection fish={game.summer.brood[id]} week={week} on.close={@in_bowl = none}/>
+    }
   </main>
 }

@@ -29,6 +29,7 @@ button::after { position: absolute; top: 0; left: 4px; font-size: 0.8rem }
 .plan-offer { border: 1px dashed var(--sky); color: var(--sky) }
 .plan-offer::after { content: "➜" }
 
+.sketched { position: absolute; top: 0; right: 4px; font-size: 0.62rem }
 .name { display: block; font-size: 0.78rem }
 .unseen { display: grid; place-items: center; aspect-ratio: 5 / 2; color: #6b8078; font: italic 1.1rem var(--font-heading) }
 

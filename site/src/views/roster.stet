@@ -1,5 +1,6 @@
 // The keeper's notebook, with a card for each fish at home.
 import ../rules/fish { Fish }
+import ./portrait { Portrait }
 
 pub view Roster(shoal: List<Fish>, on.pick: Int) {
   <ul class="roster" class.thinned={shoal.size <= 24} class.few={shoal.size <= 12}>
@@ -11,10 +12,20 @@ pub view Roster(shoal: List<Fish>, on.pick: Int) {
           aria-description={fish.plan.name}
           on.click={on.pick(fish.id)}
         >
-          <span class="unseen">"?"</span>
+          <Sketch fish={fish}/>
           <span class="name">{fish.name}</span>
         </button>
       </li>
     }
   </ul>
+}
+
+// The notebook only knows how a fish looked when it was last in the bowl.
+view Sketch(fish: Fish) {
+  if fish.remembered_look() is some(look) and fish.inspection is some(inspection) {
+    <Portrait look={look}/>
+    <small class="sketched">"wk {inspection.week}"</small>
+  } else {
+    <span class="unseen">"?"</span>
+  }
 }

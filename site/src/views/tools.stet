@@ -3,11 +3,12 @@ import icons { Icon }
 import widgets/shortcuts
 
 pub table Tool | label: Str | keys: Str | hint: Str {
+  inspect      | "Inspect"  | "i"       | "Pick a fish, in the pond or below, to lift it into the bowl."
   keep         | "Keep"     | "k"       | "Pick the fish you hope to keep. Pick again to undo."
   offer        | "Offer"    | "o"       | "Pick fish to offer to the neighbors. Pick again to undo."
 }
 
-pub var in_hand = Tool.offer
+pub var in_hand = Tool.inspect
 var listener = shortcuts.Listener()
 
 pub fn hear(event: KeyEvent) {
@@ -26,6 +27,7 @@ pub view Toolbar() {
           on.click={@in_hand = tool}
         >
           match tool {
+            :inspect => <Icon name={icons.search}/>
             :keep => <Icon name={icons.star}/>
             :offer => <Icon name={icons.gift}/>
           }

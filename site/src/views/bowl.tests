@@ -1,0 +1,66 @@
+import test_tabs { css, open_tab, role }
+import ../keeper { open_game, pass_week, shade_on }
+import ../rules/genes { made_plain }
+import ../rules/look { Shade }
+import ../rules/summer { Summer, even_summer, play_week, with_fish }
+
+with test_tabs
+
+// Fry 7 will be all one color, and will have cleared by the seventh week.
+fn with_plain_fish(color: Shade) -> Summer {
+  with_fish(even_summer(), 7, fish => {
+    fish.genes = made_plain(fish.genes, color)
+    fish.genes.pace = 145
+    fish.genes.tail = 100
+  })
+}
+
+test "the bowl shows a fish as it is, and the notebook shows it as it was" {
+  color = each(Shade.red, Shade.white)
+  var summer = with_plain_fish(color)
+  summer.inspect(7)
+  for _ in 1..7 { play_week(edit summer, []) }
+  tab = open_game(summer)
+  expect shade_on(tab, css(".portrait"), 0.36, 0.5) == :bronze
+  expect tab.texts(css(".sketched")) == ["wk 1"]
+
+  tab.click("Fry 7")
+
+  // Among forty, it has grown by 10, 10, 6, 4, 4 and 3 mm.
+  expect tab.texts(css(".measurements dd")) == ["100% {color.name}", "87 mm", "80% of the body"]
+  expect shade_on(tab, css(".bowl"), 0.41, 0.45) == color
+  expect tab.has_text(role(:dialog), "The last of the bronze has gone.")
+  tab.click("Put it back")
+  expect shade_on(tab, css(".portrait"), 0.3, 0.5) == color
+  expect tab.texts(css(".sketched")) == ["wk 7"]
+}
+
+test "a seventh fish is refused, but one that has been seen can be seen again" {
+  tab = open_game(even_summer())
+  for id in 0..6 {
+    tab.click("Fry {id}")
+    tab.press("escape")
+  }
+
+  expect tab.is_visible("0 looks in the bowl left")
+  tab.click("Fry 6")
+  expect tab.is_visible("That's all the netting they can stand this week.")
+  expect tab.count(css(".bowl")) == 0
+  tab.click("Fry 2")
+  tab.click("Keep it")
+  tab.click("Fry 3")
+  tab.click("Offer it")
+  expect tab.texts(css(".plan-keep .name")) == ["Fry 2"]
+  pass_week(tab)
+  expect tab.is_visible("6 looks in the bowl left") and tab.is_visible("Old Bram took Fry 3.")
+}
+
+test "the bowl empties when another tab ends the week" {
+  first = open_game(even_summer())
+  first.click("Fry 0")
+  expect first.count(css(".bowl")) == 1
+  second = open_tab("/")
+  second.set_frame_rate(2)
+  pass_week(second)
+  expect first.count(css(".bowl")) == 0
+}
