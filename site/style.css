@@ -45,6 +45,7 @@ small, dt { color: var(--muted-foreground) }
 
 .pond { display: block; width: 100%; height: clamp(340px, 100dvh - 356px, 44vw); border-radius: 16px }
 
+.over-fish { cursor: pointer }
 .portrait { display: block; width: 100%; height: auto }
 
 .facts div { display: flex; align-items: baseline; justify-content: space-between; gap: 16px; padding: 4px 0; border-bottom: 1px solid var(--border) }

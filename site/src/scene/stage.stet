@@ -1,5 +1,6 @@
 // Puts a pond together on a canvas, a frame at a time.
 import browser
+import ../rules/fish { Plan }
 import ../rules/look { Look }
 import ./basin { Basin }
 import ./comet { Sprite }
@@ -7,10 +8,11 @@ import ./glimmer
 import ./pen { Pen, fill_circle, sheet_of, stroke_ring }
 import ./scenery { Scenery, Setting }
 import ./skin { Mold }
+import ./tags
 import ./water { Water, ripple_seconds }
 
 // All that the stage is told about a fish.
-pub data Resident { id: Int, look: Look }
+pub data Resident { id: Int, name: Text, look: Look, plan: Plan = :undecided }
 
 pub type Stage {
   pub water: Water = Water(),
@@ -64,6 +66,19 @@ pub fn Stage.draw(self, pen: Pen) {
   pen.image_smoothing_quality = :low
   @draw_surface(pen)
   pen.draw_image(painted.bank, left, top, basin.width, basin.height)
+}
+
+pub fn Stage.draw_tags(self, pen: Pen, residents: [Resident], noticed: Int?) {
+  for resident in residents.sorted_by(it => it.id == noticed) {
+    pose = @water.swimmers.first_where(it => it.id == resident.id)?.pose else continue
+    match resident.plan {
+      :keep => tags.draw_keep_mark(pen, pose)
+      :offer => tags.draw_offer_mark(pen, pose)
+      :undecided => {}
+    }
+
+    if resident.id == noticed { tags.draw_name(pen, pose, resident.name) }
+  }
 }
 
 // Two nets of light slide across each other, which makes them seem to shimmer.

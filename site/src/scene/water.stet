@@ -58,11 +58,11 @@ pub fn Water.scatter_food(edit self) {
 
 pub fn Water.splash(edit self, at: Point) { @ripples.push(Ripple { at }) }
 
-// The reach is generous, since a fish is a small thing and keeps moving.
-pub fn Water.swimmer_at(self, point: Point) -> Int? {
-  nearest = try @swimmers.min_by(swimmer => swimmer.pose.center.distance_to(point))
-  if nearest.pose.center.distance_to(point) > 14.0 + 0.6 * nearest.pose.size { return none }
-  nearest.id
+// The reach is generous, since a fish is a small thing and keeps moving. A `favored` fish that's in
+// reach wins, even if another has swum closer.
+pub fn Water.swimmer_at(self, point: Point, favored: Int? = none) -> Int? {
+  in_reach = @swimmers.filter(it => it.pose.center.distance_to(point) < 14.0 + 0.6 * it.pose.size)
+  in_reach.min_by(it => (it.id != favored, noise.whole(it.pose.center.distance_to(point))))?.id
 }
 
 // The fish that's `held` hangs in the water, so that it's easy to click.

@@ -43,3 +43,12 @@ test "a fish that's held stays under the pointer" {
   run(edit water, 10, held: 3)
   expect water.swimmers[3].pose.center.distance_to(place) < 10.0
 }
+
+test "a click goes to the fish that's named, even if another has swum closer" {
+  var water = stocked(2, 50.0)
+  water.swimmers[0].pose.center = Point(0.0, 0.0)
+  water.swimmers[1].pose.center = Point(20.0, 0.0)
+  expect water.swimmer_at(Point(15.0, 0.0)) == 1
+  expect water.swimmer_at(Point(15.0, 0.0), favored: 0) == 0
+  expect water.swimmer_at(Point(55.0, 0.0), favored: 0) == 1
+}

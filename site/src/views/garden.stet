@@ -12,7 +12,14 @@ import ./tools { Toolbar }
 
 pub view Garden() {
   live shoal = fish_in(game.summer.brood, :home)
-  live residents = @shoal.map(fish => Resident { id: fish.id, look: fish.look(game.summer.week) })
+  live residents = @shoal.map(fish => Resident {
+    id: fish.id,
+    name: fish.name,
+    look: fish.look(game.summer.week),
+    plan: fish.plan,
+  })
+
+  var noticed: Int? = none
 
   // The week is kept too, so that the bowl empties if another tab moves on to the next.
   var in_bowl: (FishId, Week)? = none
@@ -32,10 +39,16 @@ pub view Garden() {
   }
 
   <main class="screen">
-    <PondCanvas setting={:garden} residents={@residents} is_fed={game.summer.meal() is not none}/>
+    <PondCanvas
+      setting={:garden}
+      residents={@residents}
+      is_fed={game.summer.meal() is not none}
+      noticed={edit @noticed}
+      on.pick={use_tool(value)}
+    />
     <section class="notebook" aria-label="Your fish">
       <Toolbar/>
-      <Roster shoal={@shoal} on.pick={use_tool(value)}/>
+      <Roster shoal={@shoal} noticed={edit @noticed} on.pick={use_tool(value)}/>
     </section>
     <Chores/>
     if @in_bowl is some((id, week)) and week == game.summer.week {

@@ -1,10 +1,17 @@
 import browser
+import ../scene/point { Point }
 import ../scene/scenery { Setting }
 import ../scene/stage { Resident, Stage }
 import ./animation
 
-// Food is scattered on the water whenever `is_fed` turns true.
-pub view PondCanvas(setting: Setting, residents: List<Resident>, is_fed: Bool = false) {
+// `noticed` is the fish that's ringed and named. Food is scattered whenever `is_fed` turns true.
+pub view PondCanvas(
+  setting: Setting,
+  residents: List<Resident>,
+  edit noticed: Int?,
+  is_fed: Bool = false,
+  on.pick: Int,
+) {
   var stage = Stage(setting)
 
   task scatter_food {
@@ -17,15 +24,33 @@ pub view PondCanvas(setting: Setting, residents: List<Resident>, is_fed: Bool = 
     await animation.animate(canvas, (pen, seconds) => {
       @stage.fit(canvas)
       @stage.stock(residents, animation.mold)
-      @stage.water.advance(seconds, none)
+      @stage.water.advance(seconds, @noticed)
       @stage.draw(pen)
+      @stage.draw_tags(pen, residents, @noticed)
     })
+  }
+
+  fn point_of(event: PointerEvent) -> Point {
+    basin = @stage.water.basin
+    Point(
+      (event.x / event.width - 0.5) * basin.width,
+      (event.y / event.height - 0.5) * basin.height,
+    )
+  }
+
+  fn pick(point: Point) {
+    @stage.water.splash(point)
+    on.pick(@stage.water.swimmer_at(point, favored: @noticed) else return)
   }
 
   <canvas
     class="pond"
+    class.over-fish={@noticed is not none}
     role="img"
     aria-label="A pond with {residents.size} goldfish"
     on.mount={await run(element)}
+    on.pointermove={@noticed = @stage.water.swimmer_at(point_of(event))}
+    on.pointerleave={@noticed = none}
+    on.click={pick(point_of(event))}
   ></canvas>
 }

@@ -22,7 +22,7 @@ button {
   text-align: center;
 }
 
-button:hover { background: var(--water) }
+button:hover, .noticed { outline: 1px solid var(--muted-foreground); background: var(--water) }
 button::after { position: absolute; top: 0; left: 4px; font-size: 0.8rem }
 .plan-keep { border-color: var(--gold); color: var(--gold) }
 .plan-keep::after { content: "★" }

@@ -2,7 +2,7 @@
 import ../rules/fish { Fish }
 import ./portrait { Portrait }
 
-pub view Roster(shoal: List<Fish>, on.pick: Int) {
+pub view Roster(shoal: List<Fish>, edit noticed: Int?, on.pick: Int) {
   <ul class="roster" class.thinned={shoal.size <= 24} class.few={shoal.size <= 12}>
     for fish in shoal {
       <li>
@@ -10,6 +10,11 @@ pub view Roster(shoal: List<Fish>, on.pick: Int) {
           class="plain plan-{fish.plan.name}"
           aria-label={fish.name}
           aria-description={fish.plan.name}
+          class.noticed={@noticed == fish.id}
+          on.pointerenter={@noticed = fish.id}
+          on.pointerleave={@noticed = none}
+          on.focus={@noticed = fish.id}
+          on.blur={if @noticed == fish.id { @noticed = none }}
           on.click={on.pick(fish.id)}
         >
           <Sketch fish={fish}/>
