@@ -3,6 +3,7 @@ import ./game
 import ./rules/calendar { last_week }
 import ./views/garden { Garden }
 import ./views/tools
+import ./views/tour { Tour }
 
 view Page() {
   <div class="page dark" on.keydown={tools.hear(event)}>
@@ -10,7 +11,7 @@ view Page() {
       <h1>"Comets " <em>"Before Their Colors"</em></h1>
       <Calendar/>
     </header>
-    <Garden/>
+    if game.summer.is_over() { <Tour brood={game.summer.brood}/> } else { <Garden/> }
     <toasts.ToastList/>
   </div>
 }

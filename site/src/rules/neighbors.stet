@@ -2,11 +2,11 @@
 import ./calendar { Week, last_week }
 import ./look { Look }
 
-pub table Neighbor | title: Str     | pond: Str        | taste: Str {
-  akane            | "Mrs. Akane"   | "Maple pool"     | "the most red showing"
-  whitlock         | "Dr. Whitlock" | "Slate basin"    | "the most white showing"
-  pia              | "Little Pia"   | "Tiled fountain" | "the longest tail"
-  bram             | "Old Bram"     | "Duck pond"      | "the biggest fish"
+pub table Neighbor | title: Str     | taste: Str {
+  akane            | "Mrs. Akane"   | "the most red showing"
+  whitlock         | "Dr. Whitlock" | "the most white showing"
+  pia              | "Little Pia"   | "the longest tail"
+  bram             | "Old Bram"     | "the biggest fish"
 }
 
 // Two neighbors call each week, and all four in the last. They choose in this order.

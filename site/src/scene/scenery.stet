@@ -10,7 +10,12 @@ import ./point { Point }
 
 pub table Setting | water_hue: Int | stone_hue: Int | grass_hue: Int | plant: Plant
     | is_tiled: Bool {
-  garden | 172 | 40 | 95 | :lily | false
+  garden   | 172 | 40  | 95  | :lily     | false
+  mill     | 160 | 50  | 110 | :lily     | false
+  maple    | 182 | 18  | 48  | :maple    | false
+  slate    | 205 | 215 | 150 | :lily     | false
+  fountain | 192 | 28  | 105 | :blossom  | true
+  farm     | 120 | 45  | 72  | :duckweed | false
 }
 
 pub data Scenery { bed: HTMLCanvasElement, bank: HTMLCanvasElement }

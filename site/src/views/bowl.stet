@@ -19,6 +19,10 @@ pub view Inspection(fish: Fish, week: Week, on.close) {
   }
 
   <Bowl name={fish.name} look={@look} on.close={on.close()}>
+    <dl class="facts measurements">
+      <div><dt>"Body"</dt><dd>"{@look.length} mm"</dd></div>
+      <div><dt>"Tail"</dt><dd>"{@look.tail}% of the body"</dd></div>
+    </dl>
     <p class="muted">{remark(@look)}</p>
     <div class="row">
       <button on.click={decide(:keep)}>"Keep it"</button>
@@ -49,23 +53,19 @@ pub view Bowl(name: Str, look: Look, children: view(), on.close) {
     ></canvas>
     <div class="notes">
       <h2>{name}</h2>
-      <Measurements look={look}/>
+      <Coloring look={look}/>
       children()
     </div>
   </dialog.Dialog>
 }
 
-view Measurements(look: Look) {
+view Coloring(look: Look) {
   <div class="shades">
     for (shade, percent) in look.percentages() key shade {
       <span class="shade-{shade.name}" style.width="{percent}%"></span>
     }
   </div>
-  <dl class="facts measurements">
-    <div><dt>"Color"</dt><dd>{describe(look)}</dd></div>
-    <div><dt>"Body"</dt><dd>"{look.length} mm"</dd></div>
-    <div><dt>"Tail"</dt><dd>"{look.tail}% of the body"</dd></div>
-  </dl>
+  <p class="coloring">{describe(look)}</p>
 }
 
 fn remark(look: Look) -> Str {

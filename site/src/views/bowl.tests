@@ -27,7 +27,8 @@ test "the bowl shows a fish as it is, and the notebook shows it as it was" {
   tab.click("Fry 7")
 
   // Among forty, it has grown by 10, 10, 6, 4, 4 and 3 mm.
-  expect tab.texts(css(".measurements dd")) == ["100% {color.name}", "87 mm", "80% of the body"]
+  expect tab.texts(css(".coloring, .measurements dd"))
+    == ["100% {color.name}", "87 mm", "80% of the body"]
   expect shade_on(tab, css(".bowl"), 0.41, 0.45) == color
   expect tab.has_text(role(:dialog), "The last of the bronze has gone.")
   tab.click("Put it back")

@@ -1,0 +1,123 @@
+// The walk round the village at summer's end.
+import widgets/tabs
+import ../rules/calendar { summers_end }
+import ../rules/fish { Fish, Pond, fish_in }
+import ../rules/neighbors { Neighbor }
+import ../rules/reckoning { Entry, Reckoning }
+import ../scene/scenery { Setting }
+import ../scene/stage { Resident }
+import ./grown { Hindsight, ThenAndNow }
+import ./pond { PondCanvas }
+
+table setting_of(pond: Pond) -> Setting {
+  :home                => :garden
+  :millpond            => :mill
+  :neighbor(:akane)    => :maple
+  :neighbor(:whitlock) => :slate
+  :neighbor(:pia)      => :fountain
+  :neighbor(:bram)     => :farm
+}
+
+fn sign_for(pond: Pond) -> Str {
+  match pond {
+    :home => "Your pond"
+    :millpond => "The millpond"
+    :neighbor(neighbor) => neighbor.title
+  }
+}
+
+table greeting(pond: Pond) -> Str {
+  :home                => "Here are the six you chose. Now walk down the lane, and see what you let go."
+  :millpond            => "The six you kept that year moved here, to make room for the next brood."
+  :neighbor(:akane)    => "“I have my tea out here every morning now. I do hope you don't miss them.”"
+  :neighbor(:whitlock) => "“One reasons from the evidence to hand. The rest is up to the fish.”"
+  :neighbor(:pia)      => "“I told you the tails would grow! No take-backs.”"
+  :neighbor(:bram)     => "“Never minded about the colors. Good eaters, every one.”"
+}
+
+pub view Tour(brood: List<Fish>) {
+  live reckoning = Reckoning(brood)
+  live own_pond = @reckoning.kept()[0].fish.pond
+  live ponds = [@own_pond] + Neighbor.all.map(neighbor => Pond.neighbor(neighbor))
+  var visiting: Pond? = none
+  live pond = @visiting else @own_pond
+  live residents = fish_in(brood, @pond).map(fish => {
+    Resident { id: fish.id, name: fish.name, look: fish.look(summers_end) }
+  })
+
+  var noticed: Int? = none
+  var in_bowl: Int? = none
+
+  fn go_and_see(entry: Entry) {
+    @visiting = entry.fish.pond
+    @in_bowl = entry.id
+  }
+
+  <main class="screen">
+    <PondCanvas
+      key={@pond}
+      setting={setting_of(@pond)}
+      residents={@residents}
+      noticed={edit @noticed}
+      on.pick={@in_bowl = value}
+    />
+    <section class="lane">
+      <tabs.Tabs
+        id="ponds"
+        aria-label="Ponds"
+        items={@ponds}
+        selected={@pond}
+        on.select={@visiting = value}
+      >
+        view label(pond) { "{sign_for(pond)} ({fish_in(brood, pond).size})" }
+      </tabs.Tabs>
+      <tabs.Panel id="ponds">
+        <p class="greeting">
+          if @residents.is_empty() { "None of this brood came here." } else { {greeting(@pond)} }
+        </p>
+        <ul class="grown">
+          for entry in @reckoning.ranking.filter(it => it.fish.pond == @pond) {
+            <li
+              class.noticed={@noticed == entry.id}
+              on.pointerenter={@noticed = entry.id}
+              on.pointerleave={@noticed = none}
+            >
+              <ThenAndNow entry={entry} on.pick={@in_bowl = entry.id}/>
+            </li>
+          }
+        </ul>
+      </tabs.Panel>
+    </section>
+    <aside aria-label="How it turned out">
+      <Verdict reckoning={@reckoning} on.visit={go_and_see(value)}/>
+    </aside>
+    if @reckoning.ranking.find_where(entry => entry.id == @in_bowl) is some(place) {
+      <Hindsight entry={@reckoning.ranking[place]} rank={place + 1} on.close={@in_bowl = none}/>
+    }
+  </main>
+}
+
+table headline(best_kept: Int) -> Str {
+  0     => "A generous neighbor"
+  1..=2 => "A hopeful eye"
+  3..=4 => "A good eye"
+  5     => "A breeder's eye"
+  else  => "You saw through the bronze"
+}
+
+view Verdict(reckoning: Reckoning, on.visit: Entry) {
+  <section class="verdict">
+    <h2>{headline(reckoning.best_kept())}</h2>
+    <p class="score"><strong>"{reckoning.score()}"</strong> " points for your six"</p>
+    <p class="muted">
+      "You kept {reckoning.best_kept()} of the brood's best six, who scored {reckoning.best_score()}."
+    </p>
+  </section>
+  if reckoning.got_away() is some(entry) {
+    <section class="got-away">
+      <h2>"The one that got away"</h2>
+      <ThenAndNow entry={entry} on.pick={on.visit(entry)}/>
+      <p class="muted">"{sign_for(entry.fish.pond)} has it now."</p>
+    </section>
+  }
+}

@@ -1,0 +1,61 @@
+import test_tabs { css, role, wait }
+import ../keeper { open_game, shade_on }
+import ../rules/reckoning { scored_summer }
+import ../rules/summer { ids }
+
+with test_tabs
+
+test "every fish is found in exactly one of the five ponds" {
+  set_time_limit(120s)
+  tab = open_game(scored_summer(25))
+
+  // Old Bram took one early. In the last week 33 went in turns, and Dr. Whitlock chose first.
+  ponds = [
+    ("Your pond", 6), ("Mrs. Akane", 8), ("Dr. Whitlock", 9), ("Little Pia", 8), ("Old Bram", 9),
+  ]
+  var found = List<Text>()
+  for (sign, count) in ponds {
+    tab.click("{sign} ({count})")
+    expect tab.is_visible(role(:img, "A pond with {count} goldfish"))
+    found.append(tab.texts(css(".grown .name")))
+  }
+
+  expect found.sorted() == ids(0, 40).map(id => "Fry {id}").sorted()
+}
+
+test "the verdict adds up the six, and shows the one that got away as it was and as it is" {
+  tab = open_game(scored_summer(25))
+  expect tab.texts(css(".grown .points")) == ["19", "18", "17", "16", "15", "5"]
+  expect tab.texts(css(".verdict > *")) == [
+    "A breeder's eye",
+    "90 points for your six",
+    "You kept 5 of the brood's best six, who scored 115.",
+  ]
+  expect tab.texts(css(".got-away button")) == ["Fry 20 Scarlet 30 Left in week 1"]
+  expect tab.is_visible("Old Bram has it now.")
+  expect shade_on(tab, css(".got-away .then canvas"), 0.36, 0.5) == :bronze
+  expect shade_on(tab, css(".got-away .now canvas"), 0.36, 0.5) == :red
+}
+
+test "going to see a fish opens its card, where the summer can be wound back" {
+  tab = open_game(scored_summer(25))
+  tab.click(css(".got-away button"))
+  expect tab.texts(css(".judged div")) == [
+    "Scarlet 5 of 50",
+    "Body, 150 mm 25 of 30",
+    "Tail, 50% of the body 0 of 20",
+    "Number 1 of 40 30",
+  ]
+  expect shade_on(tab, css(".bowl"), 0.41, 0.45) == :red
+  tab.type("Week", "1")
+  wait(1s)
+  expect tab.is_visible("Week 1, when you let it go")
+  expect shade_on(tab, css(".bowl"), 0.41, 0.45) == :bronze
+  tab.click("Put it back")
+  expect tab.texts(css("[aria-selected=true]")) == ["Old Bram (9)"]
+}
+
+test "nothing got away from a keeper who has the best six" {
+  tab = open_game(scored_summer(0))
+  expect tab.is_visible("You saw through the bronze") and tab.count(css(".got-away")) == 0
+}
