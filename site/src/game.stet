@@ -1,21 +1,17 @@
 // The game that's being played, which is saved after every move.
-import random
 import storage
 import widgets/toasts
 import ./rules/fish { Plan }
-import ./rules/genes { Genes }
 import ./rules/growth { Food }
 import ./rules/summer { FishId, Refusal, Summer }
+import ./rules/village { Village }
 
-var first_summer = hatch()
-live saved = storage.slot("comets", @first_summer)
-pub live summer = @saved.value
+var first_village = Village(new_seed())
+live saved = storage.slot("comets", @first_village)
+pub live village = @saved.value
+pub live summer = @village.summer
 
-fn hatch() -> Summer {
-  var rng = random.new(Random.below(1_000_000))
-  (mother, father) = (Genes.wild(edit rng), Genes.wild(edit rng))
-  Summer.hatch(mother, father, edit rng)
-}
+fn new_seed() -> Int { Random.below(1_000_000_000) }
 
 pub fn feed(food: Food) { play(it => it.feed(food)) }
 
@@ -34,6 +30,13 @@ pub fn withdraw_offers() { play(it => it.change_plans(:offer, :undecided)) }
 
 pub fn end_week() { play(it => it.end_week()) }
 
-fn play(move: pure fn(edit Summer) fails Refusal) {
+pub fn spawn(mother: FishId, father: FishId) {
+  seed = new_seed()
+  change(it => it.spawn(mother, father, seed))
+}
+
+fn play(move: pure fn(edit Summer) fails Refusal) { change(it => move(edit it.summer)) }
+
+fn change(move: pure fn(edit Village) fails Refusal) {
   @saved.change(it => move(edit it)) catch refusal { toasts.show(refusal.message) }
 }

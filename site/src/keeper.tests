@@ -3,18 +3,19 @@ import json
 import test_tabs { BrowserTab, open_blank_tab }
 import ./rules/look { Shade }
 import ./rules/summer { Summer }
+import ./rules/village { Village, village_in }
 import ./scene/skin { shade_of }
 
 pub fn open_game(summer: Summer) -> BrowserTab {
   tab = open_blank_tab()
   tab.set_frame_rate(2)
-  tab.store(:local, "comets", json.encode(summer))
+  tab.store(:local, "comets", json.encode(village_in(summer)))
   tab.visit("/")
   tab
 }
 
 pub fn saved_summer(tab: BrowserTab) -> Summer {
-  json.decode<Summer>(tab.stored(:local, "comets") else panic("nothing is saved"))
+  json.decode<Village>(tab.stored(:local, "comets") else panic("nothing is saved")).summer
 }
 
 // The shade that a canvas shows at a point, which is given in fractions of its width and height.

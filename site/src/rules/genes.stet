@@ -54,6 +54,15 @@ pub fn Genes.skin(self, week: Week) -> Skin {
   List.filled_by(patch_count, patch => @shade(patch, week))
 }
 
+// The first week in which no bronze is left.
+pub fn Genes.clearing_week(self) -> Week {
+  for week in 1..summers_end {
+    if not @skin(week).has(:bronze) { return week }
+  }
+
+  summers_end
+}
+
 // A patch that has been uncovered has the same color in every later week, and in the adult.
 pub proof fn uncovered_patches_are_final(genes: Genes, patch: Patch, week: Week, later: Week) {
   spec shade = genes.skin(week)[patch]

@@ -21,6 +21,12 @@ test "a quick fish clears weeks before a slow one" {
   expect bronze_patches(Genes { ..genes, pace: 100 }, 6) > 100
 }
 
+test "the clearing week is the first with no bronze" {
+  genes = some_genes(each(0..10))
+  week = genes.clearing_week()
+  expect bronze_patches(genes, week) == 0 and bronze_patches(genes, week - 1) > 0
+}
+
 test "most of a fish's blotches are its parents'" {
   var rng = random.new(7)
   (mother, father) = (some_genes(1), some_genes(2))

@@ -23,6 +23,8 @@ pub table Refusal | message: Str {
   not_fed         | "Feed the fish first."
   bowl_is_spent   | "That's all the netting they can stand this week."
   too_many_kept   | "Only six can stay for the winter."
+  too_young       | "They're too young to spawn."
+  no_mate         | "It takes two."
 }
 
 pub type Summer {

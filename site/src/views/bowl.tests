@@ -21,7 +21,7 @@ test "the bowl shows a fish as it is, and the notebook shows it as it was" {
   summer.inspect(7)
   for _ in 1..7 { play_week(edit summer, []) }
   tab = open_game(summer)
-  expect shade_on(tab, css(".portrait"), 0.36, 0.5) == :bronze
+  expect shade_on(tab, css(".roster .portrait"), 0.36, 0.5) == :bronze
   expect tab.texts(css(".sketched")) == ["wk 1"]
 
   tab.click("Fry 7")
@@ -32,7 +32,7 @@ test "the bowl shows a fish as it is, and the notebook shows it as it was" {
   expect shade_on(tab, css(".bowl"), 0.41, 0.45) == color
   expect tab.has_text(role(:dialog), "The last of the bronze has gone.")
   tab.click("Put it back")
-  expect shade_on(tab, css(".portrait"), 0.3, 0.5) == color
+  expect shade_on(tab, css(".roster .portrait"), 0.3, 0.5) == color
   expect tab.texts(css(".sketched")) == ["wk 7"]
 }
 

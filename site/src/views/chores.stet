@@ -5,6 +5,7 @@ import ../rules/calendar { last_week }
 import ../rules/growth { Food, growth_rate }
 import ../rules/neighbors { callers }
 import ../rules/summer { inspections_a_week }
+import ./lineage { Parents }
 import ./news { News }
 
 pub view Chores() {
@@ -14,6 +15,7 @@ pub view Chores() {
     <Looking/>
     <Giving/>
     <WeeksEnd/>
+    <Parents/>
   </aside>
 }
 

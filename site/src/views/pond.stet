@@ -43,14 +43,20 @@ pub view PondCanvas(
     on.pick(@stage.water.swimmer_at(point, favored: @noticed) else return)
   }
 
-  <canvas
-    class="pond"
+  // The cards below the pond do all of this from the keyboard.
+  <div
+    class="waterside"
     class.over-fish={@noticed is not none}
-    role="img"
-    aria-label="A pond with {residents.size} goldfish"
-    on.mount={await run(element)}
+    role="presentation"
     on.pointermove={@noticed = @stage.water.swimmer_at(point_of(event))}
     on.pointerleave={@noticed = none}
     on.click={pick(point_of(event))}
-  ></canvas>
+  >
+    <canvas
+      class="pond"
+      role="img"
+      aria-label="A pond with {residents.size} goldfish"
+      on.mount={await run(element)}
+    ></canvas>
+  </div>
 }

@@ -35,7 +35,7 @@ table greeting(pond: Pond) -> Str {
   :neighbor(:bram)     => "“Never minded about the colors. Good eaters, every one.”"
 }
 
-pub view Tour(brood: List<Fish>) {
+pub view Tour(brood: List<Fish>, children: view()) {
   live reckoning = Reckoning(brood)
   live own_pond = @reckoning.kept()[0].fish.pond
   live ponds = [@own_pond] + Neighbor.all.map(neighbor => Pond.neighbor(neighbor))
@@ -90,6 +90,7 @@ pub view Tour(brood: List<Fish>) {
     </section>
     <aside aria-label="How it turned out">
       <Verdict reckoning={@reckoning} on.visit={go_and_see(value)}/>
+      children()
     </aside>
     if @reckoning.ranking.find_where(entry => entry.id == @in_bowl) is some(place) {
       <Hindsight entry={@reckoning.ranking[place]} rank={place + 1} on.close={@in_bowl = none}/>

@@ -1,0 +1,74 @@
+// Every fish that has ever hatched, summer after summer.
+import json { Json }
+import random
+import ./fish { Fish }
+import ./genes { Genes }
+import ./growth { room_for_adults }
+import ./summer { FishId, Refusal, Summer, are_same_fish, brood_size }
+
+pub data Parent { name: Text, genes: Genes }
+
+pub type Village {
+  pub summer: Summer,
+  pub readonly mother: Parent,
+  pub readonly father: Parent,
+  pub readonly earlier_broods: List<List<Fish>> = [],
+}
+  claim every brood in @earlier_broods { has_moved_out(brood) }
+
+pub Village is Json
+
+fn has_moved_out(brood: [Fish]) -> Bool {
+  brood.size == brood_size
+    and brood.all(fish => not fish.is_home())
+    and brood.count(fish => fish.pond == :millpond) >= room_for_adults
+}
+
+// The first spawn is a present from a breeder far away, who keeps its parents.
+pub fn Village.new(seed: Int) -> Village {
+  var rng = random.new(seed)
+  mother = Parent { name: "Caroline", genes: Genes.wild(edit rng) }
+  father = Parent { name: "Edmond", genes: Genes.wild(edit rng) }
+  Village { summer: Summer.hatch(mother.genes, father.genes, edit rng), mother, father }
+}
+
+pub fn Village.year(self) -> Int { @earlier_broods.size + 1 }
+
+// Begins the next summer with the young of two of the keeper's six.
+pub fn Village.spawn(edit self, mother: FishId, father: FishId, seed: Int) {
+  spec grown = old @summer.brood
+  claim succeeds
+    == (old @summer.is_over()
+      and mother != father
+      and grown[mother].is_home()
+      and grown[father].is_home())
+  claim if fails { identical(self, old self) }
+  claim if succeeds { @earlier_broods == old @earlier_broods + [moved_out(grown)] }
+  claim if succeeds { @summer.home_count() == brood_size }
+
+  if not @summer.is_over() { fail Refusal.too_young }
+  (first, second) = (@summer.brood[mother], @summer.brood[father])
+  if not first.is_home() or not second.is_home() { fail Refusal.given_away }
+  if mother == father { fail Refusal.no_mate }
+  @earlier_broods.push(moved_out(@summer.brood))
+  @mother = Parent { name: first.name, genes: first.genes }
+  @father = Parent { name: second.name, genes: second.genes }
+  var rng = random.new(seed)
+  @summer = Summer.hatch(@mother.genes, @father.genes, edit rng)
+}
+
+fn moved_out(brood: [Fish]) -> List<Fish> {
+  claim are_same_fish(result, brood)
+  claim every id, fish in brood {
+    result[id].pond == if fish.is_home() { :millpond } else { fish.pond }
+  }
+
+  claim result.count(fish => fish.pond == :millpond) >= brood.count(fish => fish.is_home())
+
+  var moved = List<Fish>()
+  for fish in brood {
+    moved.push(if fish.is_home() { Fish { ..fish, pond: :millpond } } else { fish })
+  }
+
+  moved
+}
