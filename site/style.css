@@ -2,7 +2,8 @@
 
 @palette { color: #e9b558 }
 
-:root {
+/* The page is always dark, since that's where a white fin shows best. */
+:root:has(.dark) {
   --background: #0e1a18;
   --card: #152523;
   --popover: #152523;
@@ -10,7 +11,7 @@
   --muted-foreground: #b0bdb2;
   --muted: #1a2d2a;
   --secondary: #263f3a;
-  --accent: #32514a;
+  --accent: #2e4b45;
   --border: #29403b;
   --water: #173b3b;
   --gold: #f2c464;

@@ -1,15 +1,36 @@
+import icons { Icon }
+import widgets/dialog
 import widgets/toasts
 import ./game
 import ./rules/calendar { last_week }
 import ./views/garden { Garden }
+import ./views/guide { Guide }
 import ./views/lineage { Spawning }
 import ./views/tools
 import ./views/tour { Tour }
+
+// This is the only way to lose a fish, so the keeper has to agree to it.
+claim before game.start_over() { dialog.confirm returned true }
+
+action ask_to_start_over() {
+  skip if running
+
+  detail = "Every pond in the village is emptied, and you begin again with forty new fry."
+  if await dialog.confirm(
+    "Start over?",
+    detail: detail,
+    accept: "Empty the ponds",
+    is_destructive: true,
+  ) {
+    game.start_over()
+  }
+}
 
 view Page() {
   <div class="page dark" on.keydown={tools.hear(event)}>
     // Nothing that was open or chosen for one brood carries over to the next.
     <Year key={game.summer.brood[0].genes}/>
+    <dialog.ConfirmDialog/>
     <toasts.ToastList/>
   </div>
 }
@@ -17,6 +38,7 @@ view Page() {
 view Year() {
   var shown = game.village.year()
   live this_year = game.village.year()
+  var is_reading = false
 
   <header class="masthead">
     <h1>"Comets " <em>"Before Their Colors"</em></h1>
@@ -26,7 +48,19 @@ view Year() {
         for year in 1..=@this_year { <option value="{year}">"Summer {year}"</option> }
       </select>
     }
+    <div class="row">
+      <button on.click={@is_reading = true}><Icon name={icons.book_open}/>"Guide"</button>
+      <button
+        class="ghost icon"
+        aria-label="Start over"
+        title="Start over"
+        on.click={ask_to_start_over()}
+      >
+        <Icon name={icons.rotate_ccw}/>
+      </button>
+    </div>
   </header>
+  if @is_reading { <Guide on.close={@is_reading = false}/> }
   if game.village.earlier_broods.get(@shown - 1) is some(brood) {
     <Tour key={@shown} brood={brood}>
       <button class="primary" on.click={@shown = @this_year}>"Back to this summer"</button>

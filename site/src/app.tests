@@ -1,5 +1,6 @@
-import test_tabs { open_tab, role }
-import ./keeper { pass_week, saved_summer }
+import test_tabs { css, open_blank_tab, open_tab, role }
+import ./keeper { open_game, pass_week, saved_summer }
+import ./rules/summer { even_summer }
 
 with test_tabs
 
@@ -12,4 +13,32 @@ test "a first visit hatches forty fish, and a reload finds the same ones" {
   tab.reload()
   tab.click("Feed flakes")
   expect tab.is_visible("Week 2 of 10") and saved_summer(tab).brood == brood
+}
+
+test "starting over asks first" {
+  tab = open_game(even_summer())
+  pass_week(tab)
+  tab.click("Start over")
+  tab.press("escape")
+  expect tab.is_visible("Week 2 of 10") and tab.is_visible("Fry 0")
+  tab.click("Start over")
+  tab.click("Empty the ponds")
+  expect tab.is_visible("Week 1 of 10") and not tab.is_visible("Fry 0")
+}
+
+test "a saved game that has one fish twice isn't believed" {
+  tab = open_game(even_summer())
+  text = tab.stored(:local, "comets") else panic("it was just stored")
+  tab.store(:local, "comets", text.replace(`"id":7,`, `"id":6,`))
+  tab.reload()
+  expect tab.count(css(".roster li")) == 40 and not tab.is_visible("Fry 0")
+}
+
+test "the guide shows what each pattern is worth" {
+  tab = open_game(even_summer())
+  tab.click("Guide")
+  expect tab.texts(css(".varieties strong"))[..3]
+    == ["Red cap, 50", "Stepping stones, 45", "Two-step, 38"]
+  tab.click("Close")
+  expect tab.count(role(:dialog)) == 0
 }

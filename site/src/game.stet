@@ -35,6 +35,8 @@ pub fn spawn(mother: FishId, father: FishId) {
   change(it => it.spawn(mother, father, seed))
 }
 
+pub fn start_over() { @saved.set(Village(new_seed())) }
+
 fn play(move: pure fn(edit Summer) fails Refusal) { change(it => move(edit it.summer)) }
 
 fn change(move: pure fn(edit Village) fails Refusal) {

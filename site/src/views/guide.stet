@@ -1,0 +1,50 @@
+import widgets/dialog
+import ../rules/judging { Variety }
+import ../rules/specimens { specimen }
+import ./portrait { Portrait }
+
+pub view Guide(on.close) {
+  <dialog.Dialog class="guide" aria-label="The keeper's guide" on.close={on.close()}>
+    <div class="row">
+      <h2>"The keeper's guide"</h2>
+      <button class="end" on.click={on.close()}>"Close"</button>
+    </div>
+    <div class="lore">
+      <p>
+        <strong>"What shows is true. "</strong>
+        "Each fish hatches with its adult pattern, under bronze that clears from the flanks up, at a pace "
+        "it has from its parents. Red and white together are a good sign."
+      </p>
+      <p>
+        <strong>"Waiting has a price. "</strong>
+        "Once the pond is over 100% full, every fish in it grows less. The neighbors take up to six a "
+        "week, and in the tenth they take all but your six."
+      </p>
+      <p>
+        <strong>"The neighbors can't peek. "</strong>
+        "They take turns choosing from what you offer, by how it looks that day. Any they pass over "
+        "stay with you, and you can offer them again."
+      </p>
+    </div>
+    <h3>"What the judges look for"</h3>
+    <p class="muted">
+      "A grown fish earns up to 50 points for its pattern, 30 for its size and 20 for its tail."
+    </p>
+    <ul class="varieties">
+      for variety in Variety.all {
+        <li>
+          <Portrait look={specimen(variety)}/>
+          <strong>"{variety.label}, {variety.points}"</strong>
+          <small>{variety.description}</small>
+        </li>
+      }
+    </ul>
+    <p class="muted wide-only">
+      <kbd>"I"</kbd> ", "
+      <kbd>"K"</kbd>
+      " and "
+      <kbd>"O"</kbd>
+      " switch between Inspect, Keep and Offer."
+    </p>
+  </dialog.Dialog>
+}
