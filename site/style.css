@@ -30,6 +30,7 @@ small, dt { color: var(--muted-foreground) }
 .page { max-width: 110rem; margin: 0 auto; padding: 0 20px 16px }
 
 .masthead { display: flex; flex-wrap: wrap; align-items: center; gap: 4px 16px; padding: 10px 0 }
+.masthead select { width: auto }
 .masthead h1 { margin-right: auto; font-size: 1.8rem }
 .masthead em { color: var(--gold) }
 
@@ -65,5 +66,17 @@ small, dt { color: var(--muted-foreground) }
   .page { padding-inline: 12px }
   .masthead h1 { width: 100%; font-size: 1.6rem }
   .screen { display: flex; flex-direction: column; gap: 14px }
-  .pond { height: min(92vw, 440px) }
+  .screen > aside { display: contents }
+  .waterside { order: -2 }
+  .news, .verdict { order: -1 }
+  .masthead { gap: 6px 8px }
+  .calendar { margin-right: auto }
+  .masthead:has(select) .calendar i { display: none }
+  .pond { height: clamp(240px, 38svh, 440px) }
+}
+
+/* On a phone, the pond stays in sight while the cards and the chores scroll beneath it. */
+@media (max-width: 900px) and (min-height: 600px) {
+  html { scroll-padding-top: 42svh }
+  .waterside { position: sticky; top: 0; z-index: 2; background: var(--background); box-shadow: 0 4px 0 4px var(--background) }
 }

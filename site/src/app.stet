@@ -40,7 +40,14 @@ view Year() {
   live this_year = game.village.year()
   var is_reading = false
 
-  <header class="masthead">
+  // On a phone, the buttons that move time on are at the bottom, and the news is at the top.
+  task return_to_top {
+    restart on @shown, game.summer.week
+
+    Window.scroll_into_view("top")
+  }
+
+  <header id="top" class="masthead">
     <h1>"Comets " <em>"Before Their Colors"</em></h1>
     if @shown == @this_year { <Calendar/> }
     if @this_year > 1 {

@@ -1,5 +1,6 @@
 import test_tabs { css, open_blank_tab, open_tab, role }
 import ./keeper { open_game, pass_week, saved_summer }
+import ./rules/reckoning { scored_summer }
 import ./rules/summer { even_summer }
 
 with test_tabs
@@ -41,4 +42,34 @@ test "the guide shows what each pattern is worth" {
     == ["Red cap, 50", "Stepping stones, 45", "Two-step, 38"]
   tab.click("Close")
   expect tab.count(role(:dialog)) == 0
+}
+
+test "both screens fit a phone" {
+  tab = open_game(each(even_summer(), scored_summer(25)))
+  tab.resize(360, 740)
+  expect not tab.overflows_horizontally(css("html"))
+}
+
+test "a whole summer, played on a phone, ends at the top with the six that were marked to keep" {
+  set_time_limit(180s)
+  tab = open_game(even_summer())
+  tab.resize(390, 800)
+  keepers = [3, 11, 19, 27, 35, 39].map(id => "Fry {id}")
+  tab.click("Keep")
+  for name in keepers { tab.click(name) }
+  for week in 1..10 {
+    if week <= 6 { tab.click("Offer all but keepers") }
+    pass_week(tab)
+    expect tab.is_visible("You have {max(6, 40 - 6 * week)} left.")
+  }
+
+  tab.click("Feed bloodworms")
+  tab.click("End the summer")
+  expect tab.texts(css(".grown .name")).sorted() == keepers.sorted()
+  expect tab.bounding_box(css("h1")).y >= 0.0
+}
+
+test "clicking about at random breaks nothing" {
+  set_time_limit(180s)
+  open_game(each(even_summer(), scored_summer(25))).run_random_steps(25)
 }

@@ -16,7 +16,7 @@
 .food:hover:enabled { border-color: var(--gold) }
 .food:disabled { opacity: 0.45 }
 .food[aria-pressed="true"] { border-color: var(--gold); background: #33301c; opacity: 1 }
-.tins { margin-top: auto; color: var(--gold) }
+.yield { margin-top: auto; color: var(--gold) }
 
 .dips { display: flex; align-items: center; gap: 5px }
 .dips i { width: 18px; height: 18px; border: 2px solid #f2eee2; border-radius: 50%; background: #4a7ea6 }

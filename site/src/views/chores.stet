@@ -21,8 +21,8 @@ pub view Chores() {
 
 table effect(food: Food) -> Str {
   :flakes     => "Plain fare"
-  :bloodworms => "Rich, but foul the water"
-  :duckweed   => "Lean, but cleans the water"
+  :bloodworms => "Rich, messy"
+  :duckweed   => "Lean, clean"
 }
 
 view Feeding() {
@@ -43,6 +43,7 @@ view Feeding() {
           <small class="tins">
             if food == :flakes { "Plenty" } else { "{tins} left" }
           </small>
+          <small class="yield">"{growth_rate(game.summer.crowding(food), food)}% growth"</small>
         </button>
       }
     </div>

@@ -22,6 +22,7 @@ test "the forecast follows the size of the fish, and their food" {
   pass_week(tab)
   pass_week(tab)
   expect tab.texts(css(".forecast dd")) == ["127% full", "62%"]
+  expect tab.texts(css(".yield")) == ["62% growth", "55% growth", "80% growth"]
   tab.click("Feed duckweed")
   expect tab.texts(css(".forecast dd")) == ["89% full", "80%"]
 }

@@ -1,7 +1,7 @@
 .pairing { display: grid; grid-template-columns: repeat(3, minmax(0, 1fr)); gap: 6px }
 .parents { grid-template-columns: repeat(2, minmax(0, 9rem)); justify-content: space-around }
 .pairing > * { display: grid; justify-items: center; gap: 0; line-height: 1.25; text-align: center }
-.pairing small { font-size: 0.8rem }
+.pairing small { font-size: 0.76rem }
 
 .pairing button { padding: 6px 2px; border: 1px solid var(--border); border-radius: var(--radius); background: var(--card) }
 .pairing button:hover { background: var(--water) }
