@@ -1,11 +1,13 @@
 // Puts a pond together on a canvas, a frame at a time.
 import browser
 import ../rules/fish { Plan }
+import ../rules/growth { Food }
 import ../rules/look { Look }
 import ./basin { Basin }
 import ./comet { Sprite }
 import ./glimmer
 import ./pen { Pen, fill_circle, sheet_of, stroke_ring }
+import ./pose { Pose }
 import ./scenery { Scenery, Setting }
 import ./skin { Mold }
 import ./tags
@@ -18,6 +20,7 @@ pub type Stage {
   pub water: Water = Water(),
   setting: Setting,
   glimmer: HTMLCanvasElement,
+  food: Food = :flakes,
   scenery: Scenery? = none,
   sprites: Map<Int, Sprite> = Map(),
 }
@@ -49,6 +52,11 @@ pub fn Stage.stock(edit self, residents: [Resident], mold: Mold) {
   )
 }
 
+pub fn Stage.scatter(edit self, food: Food) {
+  @food = food
+  @water.scatter_food()
+}
+
 pub fn Stage.draw(self, pen: Pen) {
   painted = @scenery else return
   basin = @water.basin
@@ -71,14 +79,19 @@ pub fn Stage.draw(self, pen: Pen) {
 pub fn Stage.draw_tags(self, pen: Pen, residents: [Resident], noticed: Int?) {
   for resident in residents.sorted_by(it => it.id == noticed) {
     pose = @water.swimmers.first_where(it => it.id == resident.id)?.pose else continue
+    if resident.id == noticed { @lift(pen, resident, pose) }
     match resident.plan {
       :keep => tags.draw_keep_mark(pen, pose)
       :offer => tags.draw_offer_mark(pen, pose)
       :undecided => {}
     }
-
-    if resident.id == noticed { tags.draw_name(pen, pose, resident.name) }
   }
+}
+
+// A fish that's noticed is drawn again on top, since it may be under a lily or another fish.
+fn Stage.lift(self, pen: Pen, resident: Resident, pose: Pose) {
+  tags.draw_spotlight(pen, pose, resident.name)
+  comet.draw(pen, @sprites[resident.id], pose)
 }
 
 // Two nets of light slide across each other, which makes them seem to shimmer.
@@ -102,11 +115,17 @@ fn Stage.draw_glimmer(self, pen: Pen) {
 }
 
 fn Stage.draw_surface(self, pen: Pen) {
-  for crumb in @water.crumbs { fill_circle(pen, crumb, 2.6, "#eccb86") }
+  for crumb in @water.crumbs { fill_circle(pen, crumb, 2.6, crumb_color(@food)) }
   pen.line_width = 1.2
   for ripple in @water.ripples {
     spread = ripple.age / ripple_seconds
     pen.stroke_style = "rgb(225 255 245 / {0.4 * (1.0 - spread) * (1.0 - spread)})"
     for reach in [44.0, 28.0] { stroke_ring(pen, ripple.at, 3.0 + reach * spread) }
   }
+}
+
+table crumb_color(food: Food) -> Str {
+  :flakes => "#eccb86"
+  :bloodworms => "#f0667a"
+  :duckweed => "#a8dc5c"
 }

@@ -32,8 +32,9 @@ fn draw_mark(pen: Pen, pose: Pose, color: Str, emblem: [Point]) {
 }
 
 // The name goes on the side of the ring that's nearer the middle, so that it's never cut off.
-pub fn draw_name(pen: Pen, pose: Pose, name: Str) {
+pub fn draw_spotlight(pen: Pen, pose: Pose, name: Str) {
   reach = 8.0 + 0.7 * pose.size
+  fill_circle(pen, pose.center, reach, "rgb(14 50 52 / 0.8)")
   pen.stroke_style = "rgb(243 236 220 / 0.8)"
   pen.line_width = 1.5
   stroke_ring(pen, pose.center, reach)

@@ -49,10 +49,10 @@ fn Water.somewhere(edit self, outness: F64) -> Point {
 
 pub fn Water.scatter_food(edit self) {
   @crumbs.clear()
-  for _ in 0..12 + @swimmers.size {
+  for crumb in 0..12 + @swimmers.size {
     at = @somewhere(0.5)
     @crumbs.push(at)
-    @splash(at)
+    if crumb % 3 == 0 { @splash(at) }
   }
 }
 

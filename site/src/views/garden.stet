@@ -42,7 +42,7 @@ pub view Garden() {
     <PondCanvas
       setting={:garden}
       residents={@residents}
-      is_fed={game.summer.meal() is not none}
+      meal={game.summer.meal()}
       noticed={edit @noticed}
       on.pick={use_tool(value)}
     />

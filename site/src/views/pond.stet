@@ -1,23 +1,24 @@
 import browser
+import ../rules/growth { Food }
 import ../scene/point { Point }
 import ../scene/scenery { Setting }
 import ../scene/stage { Resident, Stage }
 import ./animation
 
-// `noticed` is the fish that's ringed and named. Food is scattered whenever `is_fed` turns true.
+// `noticed` is the fish that's ringed and named. Each new `meal` is scattered on the water.
 pub view PondCanvas(
   setting: Setting,
   residents: List<Resident>,
   edit noticed: Int?,
-  is_fed: Bool = false,
+  meal: Food? = none,
   on.pick: Int,
 ) {
   var stage = Stage(setting)
 
   task scatter_food {
-    run while is_fed
+    restart on meal
 
-    @stage.water.scatter_food()
+    if meal is some(food) { @stage.scatter(food) }
   }
 
   fn run(canvas: HTMLCanvasElement) {
