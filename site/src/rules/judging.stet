@@ -34,7 +34,8 @@ pub fn judge(adult: Look) -> Card {
 fn variety_of(adult: Look) -> Variety {
   markings = red_islands(adult).filter(island => island.size >= smallest_marking)
   is_on_head = markings.all(marking => marking.all(patch => patch / columns < head_rows))
-  classify(markings.size, adult.count(:red) * 100 / patch_count, is_on_head)
+  (_, percent_red) = adult.percentages()[0]
+  classify(markings.size, percent_red, is_on_head)
 }
 
 table classify(markings: Int, percent_red: Int, is_on_head: Bool) -> Variety {

@@ -20,6 +20,12 @@ expect variety_of(showing(red: 225, white: 75)) == :sarasa
 expect variety_of(showing(red: 228, white: 72)) == :ember
 expect variety_of(showing(red: 285, white: 15)) == :scarlet
 
+// These are shown in the bowl as 76% and 20% red, and the judges have to agree.
+expect variety_of(showing(red: 227, white: 73)) == :ember
+
+expect variety_of(Look { ..showing(), skin: showing(red: 59, white: 241).skin.reversed() })
+  == :sarasa
+
 test "red on opposite flanks is two markings, and a fleck is none" {
   var look = banded("")
   for row in 0..30 {
