@@ -1,8 +1,9 @@
 import ./calendar { Week, summers_end }
 import ./genes { Genes }
 import ./growth
-import ./look { Look }
+import ./look { Look, patch_count }
 import ./neighbors { Neighbor }
+import ./pattern { Pattern }
 
 // The keeper's six go to the village millpond when a new brood needs the room.
 pub type Pond = home | millpond | neighbor(Neighbor)
@@ -40,6 +41,17 @@ pub fn Fish.look(self, week: Week) -> Look {
   // A tail starts the summer at half of its grown proportion.
   tail = @genes.tail * (week + summers_end - 2) / (2 * summers_end - 2)
   Look { skin: @genes.skin(week), length: @length, tail }
+}
+
+// Repainting a fish beneath its pigment makes no difference to how it looks.
+pub proof fn looks_tell_nothing_hidden(fish: Fish, other: Pattern, week: Week) {
+  require every patch in 0..patch_count {
+    if fish.genes.is_uncovered(patch, week) {
+      other.color(patch) == fish.genes.pattern.color(patch)
+    }
+  }
+
+  claim Fish { ..fish, genes: Genes { ..fish.genes, pattern: other } }.look(week) == fish.look(week)
 }
 
 // How the fish looked when it was last in the bowl.

@@ -75,15 +75,6 @@ pub proof fn adults_show_their_whole_pattern(genes: Genes, patch: Patch) {
   claim genes.skin(summers_end)[patch] != :bronze
 }
 
-// Repainting a fish beneath its pigment makes no difference to what shows.
-pub proof fn pigment_hides_everything(genes: Genes, other: Pattern, week: Week) {
-  require every patch in 0..patch_count {
-    if genes.is_uncovered(patch, week) { other.color(patch) == genes.pattern.color(patch) }
-  }
-
-  claim Genes { ..genes, pattern: other }.skin(week) == genes.skin(week)
-}
-
 // The parents of the first brood are middling, which leaves something to breed for.
 pub fn Genes.wild(edit rng: Rng) -> Genes {
   Genes {

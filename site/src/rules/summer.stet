@@ -146,6 +146,19 @@ fn Summer.pail(self) -> List<Look?> {
 // Who would take each fish, if the week ended now.
 fn Summer.takers(self) -> List<Neighbor?> { neighbors.share_out(@pail(), @week, @most_gifts()) }
 
+// Two summers that look alike on the day get the same choices, whatever is under the bronze.
+pub proof fn neighbors_go_by_looks(one: Summer, other: Summer) {
+  require one.week == other.week and one.home_count() == other.home_count()
+  require every id, fish in one.brood {
+    fish.is_offered() == other.brood[id].is_offered()
+      and fish.look(one.week) == other.brood[id].look(one.week)
+  }
+
+  claim if one.takers() returns takers {
+    if other.takers() returns others { takers == others }
+  }
+}
+
 // How full the pond will be on this food, once the neighbors have taken their fish.
 pub fn Summer.crowding(self, food: Food) -> Int {
   takers = @takers()

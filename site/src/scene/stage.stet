@@ -125,7 +125,7 @@ fn Stage.draw_surface(self, pen: Pen) {
 }
 
 table crumb_color(food: Food) -> Str {
-  :flakes => "#eccb86"
+  :flakes     => "#eccb86"
   :bloodworms => "#f0667a"
-  :duckweed => "#a8dc5c"
+  :duckweed   => "#a8dc5c"
 }
