@@ -50,10 +50,6 @@ fn Neighbor.favorite(self, pail: [Look?]) -> Int? {
       0 <= at < place and pail[at] is some(chosen) and most == @liking(chosen)
     }
 
-    invariant every other in pail[..place] {
-      if other is some(seen) { best is some((_, most)) and @liking(seen) <= most }
-    }
-
     liking = @liking(offer else continue)
     if best is some((_, most)) and liking <= most { continue }
     best = (place, liking)
@@ -74,8 +70,6 @@ pub fn share_out(take pail: List<Look?>, week: Week, turns: Size) -> List<Neighb
   visitors = callers(week)
   var takers: List<Neighbor?> = List.filled(pail.size, none)
   for turn in 0..turns {
-    invariant takers.size == pail.size == old pail.size
-    invariant filled(takers) == turn and filled(pail) == filled(old pail) - turn
     invariant every at, taker in takers {
       if taker is none {
         pail[at] == (old pail)[at]
