@@ -1,6 +1,7 @@
 import icons { Icon }
 import widgets/dialog
 import widgets/toasts
+import widgets/tooltips
 import ./game
 import ./rules/calendar { last_week }
 import ./views/garden { Garden }
@@ -32,6 +33,7 @@ view Page() {
     <Year key={game.summer.brood[0].genes}/>
     <dialog.ConfirmDialog/>
     <toasts.ToastList/>
+    <tooltips.Tooltips/>
   </div>
 }
 
@@ -60,7 +62,7 @@ view Year() {
       <button
         class="ghost icon"
         aria-label="Start over"
-        title="Start over"
+        data-tip="Start over"
         on.click={ask_to_start_over()}
       >
         <Icon name={icons.rotate_ccw}/>
