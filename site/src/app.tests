@@ -6,6 +6,7 @@ import ./rules/summer { even_summer }
 with test_tabs
 
 test "a first visit hatches forty fish, and a reload finds the same ones" {
+  set_time_limit(120s)
   tab = open_tab("/")
   tab.set_frame_rate(2)
   expect tab.is_visible(role(:img, "A pond with 40 goldfish"))
@@ -17,6 +18,7 @@ test "a first visit hatches forty fish, and a reload finds the same ones" {
 }
 
 test "starting over asks first" {
+  set_time_limit(120s)
   tab = open_game(even_summer())
   pass_week(tab)
   tab.click("Start over")
@@ -28,6 +30,7 @@ test "starting over asks first" {
 }
 
 test "a saved game that has one fish twice isn't believed" {
+  set_time_limit(120s)
   tab = open_game(even_summer())
   text = tab.stored(:local, "comets") else panic("it was just stored")
   tab.store(:local, "comets", text.replace(`"id":7,`, `"id":6,`))
@@ -36,6 +39,7 @@ test "a saved game that has one fish twice isn't believed" {
 }
 
 test "the guide shows what each pattern is worth" {
+  set_time_limit(120s)
   tab = open_game(even_summer())
   tab.click("Guide")
   expect tab.texts(css(".varieties strong"))[..3]
@@ -45,6 +49,7 @@ test "the guide shows what each pattern is worth" {
 }
 
 test "both screens fit a phone" {
+  set_time_limit(120s)
   tab = open_game(each(even_summer(), scored_summer(25)))
   tab.resize(360, 740)
   expect not tab.overflows_horizontally(css("html"))

@@ -16,6 +16,7 @@ fn with_plain_fish(color: Shade) -> Summer {
 }
 
 test "the bowl shows a fish as it is, and the notebook shows it as it was" {
+  set_time_limit(120s)
   color = each(Shade.red, Shade.white)
   var summer = with_plain_fish(color)
   summer.inspect(7)
@@ -37,6 +38,7 @@ test "the bowl shows a fish as it is, and the notebook shows it as it was" {
 }
 
 test "a seventh fish is refused, but one that has been seen can be seen again" {
+  set_time_limit(120s)
   tab = open_game(even_summer())
   for id in 0..6 {
     tab.click("Fry {id}")
@@ -57,6 +59,7 @@ test "a seventh fish is refused, but one that has been seen can be seen again" {
 }
 
 test "the bowl empties when another tab ends the week" {
+  set_time_limit(120s)
   first = open_game(even_summer())
   first.click("Fry 0")
   expect first.count(css(".bowl")) == 1

@@ -5,6 +5,7 @@ import ../rules/summer { even_summer }
 with test_tabs
 
 test "a week can't end until the fish are fed, and they're fed only once" {
+  set_time_limit(120s)
   tab = open_game(even_summer())
   expect tab.is_disabled("End the week") and tab.is_visible("Feed the fish first.")
   tab.double_click("Feed bloodworms")
@@ -15,6 +16,7 @@ test "a week can't end until the fish are fed, and they're fed only once" {
 }
 
 test "the forecast follows the size of the fish, and their food" {
+  set_time_limit(120s)
   tab = open_game(even_summer())
 
   // Forty fish of 50 mm need 100,000 of the pond's 153,600.

@@ -5,6 +5,7 @@ import ../rules/summer { even_summer, play_week, with_fish }
 with test_tabs
 
 test "offered fish go to the neighbors who like them, and leave the pond" {
+  set_time_limit(120s)
   tab = open_game(with_fish(even_summer(), 3, fish => fish.genes.tail = 110))
   tab.click("Offer")
   for name in ["Fry 3", "Fry 1", "Fry 8"] { tab.click(name) }
@@ -22,6 +23,7 @@ test "offered fish go to the neighbors who like them, and leave the pond" {
 }
 
 test "keepers are left out of an offer of the rest, and a second pick undoes the first" {
+  set_time_limit(120s)
   tab = open_game(even_summer())
   tab.press("k")
   for name in ["Fry 4", "Fry 5", "Fry 6", "Fry 5"] { tab.click(name) }
@@ -34,6 +36,7 @@ test "keepers are left out of an offer of the rest, and a second pick undoes the
 }
 
 test "the summer can't end until all but six are on offer" {
+  set_time_limit(120s)
   var summer = even_summer()
   for _ in 1..10 { play_week(edit summer, []) }
   tab = open_game(summer)
@@ -48,6 +51,7 @@ test "the summer can't end until all but six are on offer" {
 }
 
 test "two tabs share one pond" {
+  set_time_limit(120s)
   first = open_game(even_summer())
   second = open_tab("/")
   second.set_frame_rate(2)

@@ -1,18 +1,24 @@
 import test_tabs { css, role }
-import ../keeper { open_game, saved_summer }
+import ../keeper { open_game, saved_summer, shade_on }
+import ../rules/genes { made_plain }
 import ../rules/reckoning { scored_summer }
+import ../rules/summer { with_fish }
 
 with test_tabs
 
 test "the last two fish chosen are next summer's parents, and last year's ponds can be revisited" {
   set_time_limit(120s)
-  tab = open_game(scored_summer(25))
+  tab = open_game(
+    with_fish(scored_summer(25), 5, fish => fish.genes = made_plain(fish.genes, :red))
+  )
   for id in [0, 1, 1] { tab.click("Breed Fry {id}") }
   expect tab.is_disabled("Hatch forty more")
   for id in [2, 5] { tab.click("Breed Fry {id}") }
   tab.click("Hatch forty more")
   expect tab.is_visible("Week 1 of 10") and tab.is_visible(role(:img, "A pond with 40 goldfish"))
   expect tab.texts(css(".parents span")) == ["Fry 2", "Fry 5"]
+  expect shade_on(tab, css(".parents > :first-child canvas"), 0.36, 0.5) == :white
+  expect shade_on(tab, css(".parents > :last-child canvas"), 0.36, 0.5) == :red
 
   tab.type("Which summer", "Summer 1")
   expect tab.is_visible("The millpond (6)") and tab.is_visible("90 points for your six")

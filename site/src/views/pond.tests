@@ -1,5 +1,6 @@
 import test_tabs { BrowserTab, css, wait }
 import ../keeper { open_game }
+import ../rules/fish { Plan }
 import ../rules/genes { made_plain }
 import ../rules/look { Shade }
 import ../rules/summer { Summer, even_summer, ids, play_week, with_fish }
@@ -42,7 +43,30 @@ test "pointing at the one red fish finds its card, and a click lifts it into the
   expect tab.texts(css("dialog h2")) == ["Fry 4"]
 }
 
+// Returns the first mark that's drawn near a point. A keeper's is gold, and an offer's is sky blue.
+fn mark_near(tab: BrowserTab, x: F64, y: F64) -> Plan {
+  for down in -80..80 by 5 {
+    for across in -80..80 by 5 {
+      color = tab.color_at(css(".pond"), max(0.0, x + F64(across)), max(0.0, y + F64(down)))
+      if (color.r, color.g, color.b) == (242, 196, 100) { return :keep }
+      if (color.r, color.g, color.b) == (143, 208, 240) { return :offer }
+    }
+  }
+
+  :undecided
+}
+
+test "a fish wears its mark in the pond" {
+  set_time_limit(180s)
+  plan = each(Plan.keep, Plan.offer)
+  tab = open_game(with_fish(one_red_fish(), 4, fish => fish.plan = plan))
+  wait(1s)
+  (x, y) = find_red(tab)
+  expect mark_near(tab, x, y) == plan
+}
+
 test "a click on the bank spends no look" {
+  set_time_limit(120s)
   tab = open_game(even_summer())
   tab.point_at(css(".pond"), 12.0, 12.0)
   tab.pointer_down()

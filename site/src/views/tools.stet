@@ -23,7 +23,9 @@ pub view Toolbar() {
       for tool in Tool.all {
         <button
           aria-pressed={tool == @in_hand}
-          aria-keyshortcuts={tool.keys} data-tip={tool.label} data-tip-keys={tool.keys.upper_ascii()}
+          aria-keyshortcuts={tool.keys}
+          data-tip={tool.label}
+          data-tip-keys={tool.keys.upper_ascii()}
           on.click={@in_hand = tool}
         >
           match tool {

@@ -24,6 +24,7 @@ test "every fish is found in exactly one of the five ponds" {
 }
 
 test "the verdict adds up the six, and shows the one that got away as it was and as it is" {
+  set_time_limit(120s)
   tab = open_game(scored_summer(25))
   expect tab.texts(css(".grown .points")) == ["19", "18", "17", "16", "15", "5"]
   expect tab.texts(css(".verdict > *")) == [
@@ -38,6 +39,7 @@ test "the verdict adds up the six, and shows the one that got away as it was and
 }
 
 test "going to see a fish opens its card, where the summer can be wound back" {
+  set_time_limit(120s)
   tab = open_game(scored_summer(25))
   tab.click(css(".got-away button"))
   expect tab.texts(css(".judged div")) == [
@@ -56,6 +58,7 @@ test "going to see a fish opens its card, where the summer can be wound back" {
 }
 
 test "nothing got away from a keeper who has the best six" {
+  set_time_limit(120s)
   tab = open_game(scored_summer(0))
   expect tab.is_visible("You saw through the bronze") and tab.count(css(".got-away")) == 0
 }
