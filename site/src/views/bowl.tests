@@ -37,6 +37,15 @@ test "the bowl shows a fish as it is, and the notebook shows it as it was" {
   expect tab.texts(css(".sketched")) == ["wk 7"]
 }
 
+test "the bowl gives away no color that's still hidden" {
+  set_time_limit(120s)
+  tab = open_game(with_fish(with_plain_fish(:red), 7, fish => fish.genes.pace = 100))
+  tab.click("Fry 7")
+  expect tab.texts(css(".coloring, .measurements dd"))
+    == ["100% bronze", "50 mm", "50% of the body"]
+  expect shade_on(tab, css(".bowl"), 0.41, 0.45) == :bronze
+}
+
 test "a seventh fish is refused, but one that has been seen can be seen again" {
   set_time_limit(120s)
   tab = open_game(even_summer())

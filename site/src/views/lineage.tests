@@ -25,3 +25,12 @@ test "the last two fish chosen are next summer's parents, and last year's ponds 
   tab.click("Back to this summer")
   expect tab.texts(css(".roster .name")) == saved_summer(tab).brood.map(fish => fish.name)
 }
+
+test "a parent's card says when its bronze had gone" {
+  set_time_limit(120s)
+  summer = with_fish(scored_summer(0), 0, fish => fish.genes.pace = 180)
+
+  // This fish has cleared a depth of 1,260 by the fifth week, and its deepest pigment is 1,300.
+  expect summer.brood[0].look(5).count(:bronze) > 0
+  expect open_game(summer).texts(css(".pairing small"))[0] == "Clear by week 6"
+}

@@ -1,8 +1,9 @@
 import test_tabs { BrowserTab, css, wait }
-import ../keeper { open_game }
+import ../keeper { open_game, pass_week }
 import ../rules/fish { Plan }
 import ../rules/genes { made_plain }
 import ../rules/look { Shade }
+import ../rules/reckoning { scored_summer }
 import ../rules/summer { Summer, even_summer, ids, play_week, with_fish }
 import ../scene/skin { shade_of }
 
@@ -72,4 +73,42 @@ test "a click on the bank spends no look" {
   tab.pointer_down()
   tab.pointer_up()
   expect tab.is_visible("6 looks in the bowl left")
+}
+
+// The shades at some points in the open water, away from the lilies and the stones.
+fn sample_shades(tab: BrowserTab) -> List<Shade> {
+  var shades = List<Shade>()
+  for y in 140..320 by 12 {
+    for x in 220..660 by 16 {
+      color = tab.color_at(css(".pond"), F64(x), F64(y))
+      if shade_of(color.r, color.g, color.b) is some(shade) { shades.push(shade) }
+    }
+  }
+
+  shades
+}
+
+test "fish that will be red swim as bronze at first, and turn as the weeks pass" {
+  set_time_limit(180s)
+  var summer = even_summer()
+  for id in 0..40 {
+    summer = with_fish(summer, id, fish => fish.genes = made_plain(fish.genes, :red))
+  }
+
+  tab = open_game(summer)
+  early = sample_shades(tab)
+  expect early.count(shade => shade == :bronze) > 10 and not early.has(:red)
+  for _ in 1..6 { pass_week(tab) }
+  wait(1s)
+  expect sample_shades(tab).count(shade => shade == :red) > 10
+}
+
+test "the red fish that was let go swims, full grown, in Old Bram's pond" {
+  set_time_limit(120s)
+  tab = open_game(scored_summer(25))
+  tab.click("Old Bram (9)")
+  wait(1s)
+  (x, y) = find_red(tab)
+  tab.point_at(css(".pond"), x, y)
+  expect tab.texts(css(".noticed .name")) == ["Fry 20"]
 }

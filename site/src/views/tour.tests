@@ -1,7 +1,7 @@
 import test_tabs { css, role, wait }
 import ../keeper { open_game, shade_on }
 import ../rules/reckoning { scored_summer }
-import ../rules/summer { ids }
+import ../rules/summer { ids, with_fish }
 
 with test_tabs
 
@@ -55,6 +55,14 @@ test "going to see a fish opens its card, where the summer can be wound back" {
   expect shade_on(tab, css(".bowl"), 0.41, 0.45) == :bronze
   tab.click("Put it back")
   expect tab.texts(css("[aria-selected=true]")) == ["Old Bram (9)"]
+}
+
+test "a fish that left late is shown with the colors that it had by then" {
+  set_time_limit(120s)
+  tab = open_game(with_fish(scored_summer(25), 7, fish => fish.genes.pace = 130))
+  tab.click("Mrs. Akane (8)")
+  expect tab.texts(css(".grown li"))[0] == "Fry 7 Snow 5 Left in week 10"
+  expect shade_on(tab, css(".grown li:first-child .then canvas"), 0.36, 0.5) == :white
 }
 
 test "nothing got away from a keeper who has the best six" {
