@@ -45,7 +45,13 @@ small, dt { color: var(--muted-foreground) }
 .screen > aside { display: flex; flex-direction: column; gap: 16px; grid-area: 1 / 2 / 3 }
 .screen > aside section { display: grid; gap: 7px }
 
-.pond { display: block; width: 100%; height: clamp(340px, 100dvh - 356px, 44vw); border-radius: 16px }
+/* The pond takes what forty cards leave of the window, and those grow with its width. */
+.pond {
+  display: block;
+  width: 100%;
+  height: clamp(340px, 100dvh - 152px - min(16vw, 282px), 44vw);
+  border-radius: 16px;
+}
 
 .over-fish { cursor: pointer }
 .portrait { display: block; width: 100%; height: auto }

@@ -16,6 +16,7 @@ test "the last two fish chosen are next summer's parents, and last year's ponds 
   for id in [2, 5] { tab.click("Breed Fry {id}") }
   tab.click("Hatch forty more")
   expect tab.is_visible("Week 1 of 10") and tab.is_visible(role(:img, "A pond with 40 goldfish"))
+  expect tab.has_text(css(".news"), "moved to the millpond")
   expect tab.texts(css(".parents span")) == ["Fry 2", "Fry 5"]
   expect shade_on(tab, css(".parents > :first-child canvas"), 0.36, 0.5) == :white
   expect shade_on(tab, css(".parents > :last-child canvas"), 0.36, 0.5) == :red

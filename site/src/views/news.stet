@@ -7,7 +7,9 @@ pub view News() {
   live gone = game.summer.brood.filter(fish => fish.given_in is some(given) and given + 1 == @week)
 
   <div class="news" role="status">
-    if @week == 1 {
+    if @week == 1 and game.village.year() > 1 {
+      <p>"Last summer's six have moved to the millpond, and forty new fry have their place."</p>
+    } else if @week == 1 {
       <p>
         "Forty fry, and room for six adults. Each hides a pattern of red and white, and the pond "
         "will be crowded long before the bronze clears."

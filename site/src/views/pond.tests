@@ -1,7 +1,7 @@
 import test_tabs { BrowserTab, css, wait }
 import ../keeper { open_game, pass_week }
 import ../rules/fish { Plan }
-import ../rules/genes { made_plain }
+import ../rules/genes { Genes, made_plain }
 import ../rules/look { Shade }
 import ../rules/reckoning { scored_summer }
 import ../rules/summer { Summer, even_summer, ids, play_week, with_fish }
@@ -44,11 +44,15 @@ test "pointing at the one red fish finds its card, and a click lifts it into the
   expect tab.texts(css("dialog h2")) == ["Fry 4"]
 }
 
+// A mark is beside the head, within this many pixels of the red on the body.
+const mark_reach = 80
+
 // Returns the first mark that's drawn near a point. A keeper's is gold, and an offer's is sky blue.
 fn mark_near(tab: BrowserTab, x: F64, y: F64) -> Plan {
-  for down in -80..80 by 5 {
-    for across in -80..80 by 5 {
-      color = tab.color_at(css(".pond"), max(0.0, x + F64(across)), max(0.0, y + F64(down)))
+  for down in -mark_reach..mark_reach by 3 {
+    for across in -mark_reach..mark_reach by 3 {
+      (left, top) = ((x + F64(across)).clamp(0.0, 870.0), (y + F64(down)).clamp(0.0, 440.0))
+      color = tab.color_at(css(".pond"), left, top)
       if (color.r, color.g, color.b) == (242, 196, 100) { return :keep }
       if (color.r, color.g, color.b) == (143, 208, 240) { return :offer }
     }
@@ -93,6 +97,11 @@ test "fish that will be red swim as bronze at first, and turn as the weeks pass"
   var summer = even_summer()
   for id in 0..40 {
     summer = with_fish(summer, id, fish => fish.genes = made_plain(fish.genes, :red))
+
+    // A fish with a quicker pace or thinner pigment may rightly show a fleck in the first week.
+    summer =
+      with_fish(summer, id, fish => fish.genes = Genes { ..fish.genes, pace: 100, pigment_seed: 1 })
+    expect summer.brood[id].look(1).count(:red) == 0
   }
 
   tab = open_game(summer)

@@ -1,4 +1,4 @@
-.lane :global([role="tablist"]) { flex-wrap: wrap }
+.lane :global([role="tablist"]) { flex-wrap: wrap; row-gap: 0 }
 .greeting { margin: 10px 0; font: italic 1.1rem var(--font-heading) }
 
 .grown {
