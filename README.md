@@ -60,7 +60,7 @@ once, and fitting a phone. The scenery has only been looked at.
 - A fish that you give away grows from then on as it would on flakes in a roomy pond.
 - Adults stop growing, and the ponds are visited one year's brood at a time.
 - The first brood's parents belong to a breeder elsewhere, and aren't in any of the village's ponds.
-- A saved game that can't be read gives way to a new one.
+- A new game is saved as soon as it opens. A saved game that can't be read gives way to a new one.
 
 ## The code
 

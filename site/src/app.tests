@@ -10,11 +10,38 @@ test "a first visit hatches forty fish, and a reload finds the same ones" {
   tab = open_tab("/")
   tab.set_frame_rate(2)
   expect tab.is_visible(role(:img, "A pond with 40 goldfish"))
+  names = tab.texts(css(".roster .name"))
+  tab.reload()
+  expect names.size == 40 and tab.texts(css(".roster .name")) == names
+
   pass_week(tab)
   brood = saved_summer(tab).brood
   tab.reload()
   tab.click("Feed flakes")
   expect tab.is_visible("Week 2 of 10") and saved_summer(tab).brood == brood
+}
+
+test "a second tab finds the same forty, before any move is made" {
+  set_time_limit(120s)
+  (first, second) = (open_blank_tab(), open_blank_tab())
+  for tab in [first, second] {
+    tab.set_frame_rate(2)
+    tab.visit("/")
+  }
+
+  names = saved_summer(first).brood.map(fish => fish.name)
+  for tab in [first, second] { expect tab.texts(css(".roster .name")) == names }
+}
+
+test "a first visit can be played in a browser that has no room to save it" {
+  set_time_limit(120s)
+  tab = open_blank_tab()
+  tab.set_frame_rate(2)
+  tab.set_storage_full(true)
+  tab.visit("/")
+  names = tab.texts(css(".roster .name"))
+  pass_week(tab)
+  expect tab.is_visible("Week 2 of 10") and tab.texts(css(".roster .name")) == names
 }
 
 test "starting over asks first" {
@@ -36,6 +63,12 @@ test "a saved game that has one fish twice isn't believed" {
   tab.store(:local, "comets", text.replace(`"id":7,`, `"id":6,`))
   tab.reload()
   expect tab.count(css(".roster li")) == 40 and not tab.is_visible("Fry 0")
+
+  // The game that takes its place lasts, and the old text is set aside.
+  names = tab.texts(css(".roster .name"))
+  tab.reload()
+  expect tab.texts(css(".roster .name")) == names
+  expect tab.stored(:local, "comets.unread") == text.replace(`"id":7,`, `"id":6,`)
 }
 
 test "the guide shows what each pattern is worth" {

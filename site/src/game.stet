@@ -1,4 +1,4 @@
-// The game that's being played, which is saved after every move.
+// The game that's being played, which is saved as it begins and after every move.
 import storage
 import widgets/toasts
 import ./rules/fish { Plan }
@@ -10,6 +10,14 @@ var first_village = Village(new_seed())
 live saved = storage.slot("comets", @first_village)
 pub live village = @saved.value
 pub live summer = @village.summer
+
+// Otherwise a reload before the first move would hatch another forty.
+task save_first_village {
+  if @saved.found is not none { return }
+
+  // A slot won't save its own default over text that it can't read, so that takes another village.
+  @saved.set(if @saved.is_unreadable { Village(new_seed()) } else { @first_village })
+}
 
 fn new_seed() -> Int { Random.below(1_000_000_000) }
 
