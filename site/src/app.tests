@@ -1,7 +1,8 @@
 import test_tabs { css, open_blank_tab, open_tab, role }
-import ./keeper { open_game, pass_week, saved_summer }
+import ./keeper { open_game, open_saved, pass_week, saved_summer }
 import ./rules/reckoning { scored_summer }
 import ./rules/summer { even_summer }
+import ./rules/village { edited_save }
 
 with test_tabs
 
@@ -69,6 +70,18 @@ test "a saved game that has one fish twice isn't believed" {
   tab.reload()
   expect tab.texts(css(".roster .name")) == names
   expect tab.stored(:local, "comets.unread") == text.replace(`"id":7,`, `"id":6,`)
+}
+
+test "a saved game with no meals, or with giant fish, gives way to one that can be played" {
+  set_time_limit(120s)
+  unfed = edited_save(it => it.summer.meals.clear())
+  giants = edited_save(it => {
+    for edit fish in it.summer.brood { fish.length = 90_000_000_000 }
+  })
+
+  tab = open_saved(each(unfed, giants))
+  pass_week(tab)
+  expect tab.is_visible("Week 2 of 10")
 }
 
 test "the guide shows what each pattern is worth" {

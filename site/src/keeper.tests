@@ -7,9 +7,17 @@ import ./rules/village { Village, village_in }
 import ./scene/skin { shade_of }
 
 pub fn open_game(summer: Summer) -> BrowserTab {
+  tab = open_saved(json.encode(village_in(summer)))
+
+  // If the page didn't believe this summer, the test would go on with some other fish.
+  expect saved_summer(tab) == summer
+  tab
+}
+
+pub fn open_saved(text: Str) -> BrowserTab {
   tab = open_blank_tab()
   tab.set_frame_rate(2)
-  tab.store(:local, "comets", json.encode(village_in(summer)))
+  tab.store(:local, "comets", text)
   tab.visit("/")
   tab
 }

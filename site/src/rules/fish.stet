@@ -1,8 +1,8 @@
-import ./calendar { Week, summers_end }
+import ./calendar { Week, last_week, summers_end }
 import ./genes { Genes }
-import ./growth
+import ./growth { is_possible_length }
 import ./look { Look, patch_count }
-import ./neighbors { Neighbor }
+import ./neighbors { Neighbor, callers }
 import ./pattern { Pattern }
 
 // The keeper's six go to the village millpond when a new brood needs the room.
@@ -35,6 +35,23 @@ pub fn Fish.was_inspected_in(self, week: Week) -> Bool {
   @inspection is some(inspection) and inspection.week == week
 }
 
+// Whether a fish could have this length, this pond and this sketch by a given week.
+pub fn Fish.is_possible_in(self, week: Week) -> Bool {
+  is_possible_length(@length, week) and @has_possible_pond(week) and @has_possible_sketch(week)
+}
+
+fn Fish.has_possible_pond(self, week: Week) -> Bool {
+  :neighbor(neighbor) = @pond else return @given_in is none
+  @given_in is some(given) and given < week and callers(given).has(neighbor) and @plan != :offer
+}
+
+fn Fish.has_possible_sketch(self, week: Week) -> Bool {
+  seen = @inspection else return true
+  seen.week <= (@given_in else min(week, last_week))
+    and is_possible_length(seen.length, seen.week)
+    and if seen.week == week { seen.length == @length } else { seen.length <= @length }
+}
+
 pub fn Fish.look(self, week: Week) -> Look {
   claim result.skin == @genes.skin(week) and result.length == @length
 
@@ -63,6 +80,12 @@ pub fn Fish.remembered_look(self) -> Look? {
 // An offer lasts for one week, so that a fish that has since colored isn't given away by mistake.
 // The neighbors' ponds are roomy, and they feed flakes.
 pub fn Fish.a_week_later(self, taker: Neighbor?, week: Week, home_rate: u8) -> Fish {
+  proved require week <= last_week
+    and @is_possible_in(week)
+    and home_rate <= growth.Food.bloodworms.richness
+  proved require if taker is some(neighbor) { @is_home() and callers(week).has(neighbor) }
+  claim result.is_possible_in(week + 1)
+
   var fish = self
   if taker is some(neighbor) {
     fish.pond = :neighbor(neighbor)

@@ -1,8 +1,18 @@
 // How food and crowding decide a week's growth.
+import ./calendar { Week }
 
 pub const room_for_adults = 6
 const large_adult_length = 160
 const pond_room = room_for_adults * large_adult_length * large_adult_length
+
+// These are in millimeters. It's proved that hatching and growing keep within them.
+const shortest_fry = 43
+const longest_fry = 59
+const largest_gain = 15
+
+pub fn is_possible_length(length: Int, week: Week) -> Bool {
+  shortest_fry <= length <= longest_fry + largest_gain * (week - 1)
+}
 
 // Richness and waste are percentages of those of flakes. A tin lasts for a week.
 pub table Food | label: Str   | richness: Size | waste: Size | tins: Size {

@@ -9,8 +9,26 @@ const names = """
   Seki Sorrel Sprig Swift Tansy Tempel Thimble Tuttle Udon Una Vesper Wisp Wren Yarrow Yuzu Zephyr
   """
 
+const all_names: List<Text> = names.replace("\n", " ").split(' ').list().map(name => "{name}")
+
+// The build works this out, which is how the proof knows that no name is listed twice.
+const is_alphabetical: Bool = are_in_order(all_names)
+
+fn are_in_order(some_names: [Text]) -> Bool {
+  every later, name in some_names {
+    every earlier in 0..later { some_names[earlier] < name }
+  }
+}
+
 // Returns different names, in alphabetical order.
 pub fn draw_names(count: Size, edit rng: Rng) -> List<Text> {
-  all = names.replace("\n", " ").split(' ').list()
-  rng.sample(all, count).sorted().map(name => "{name}")
+  claim are_in_order(result)
+
+  prove is_alphabetical
+  drawn = rng.sample(all_names, count)
+  prove every later, name in drawn {
+    every earlier in 0..later { drawn[earlier] != name }
+  }
+
+  drawn.sorted()
 }

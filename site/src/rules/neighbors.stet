@@ -64,7 +64,9 @@ pub fn share_out(take pail: List<Look?>, week: Week, turns: Size) -> List<Neighb
   claim result.size == old pail.size
   claim filled(result) == min(turns, filled(old pail))
   claim every place, taker in result {
-    if taker is not none { (old pail)[place] is not none }
+    if taker is some(neighbor) {
+      (old pail)[place] is not none and callers(week).has(neighbor)
+    }
   }
 
   visitors = callers(week)

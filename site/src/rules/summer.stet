@@ -27,18 +27,39 @@ pub table Refusal | message: Str {
   no_mate         | "It takes two."
 }
 
+// These claims are proved of every move, and a saved game that breaks one isn't believed.
 pub type Summer {
   pub readonly brood: List<Fish>,
   pub readonly week: Week = 1,
   pub readonly meals: List<Food> = [],
 }
-  claim @brood.size == brood_size and every id, fish in @brood { fish.id == id }
+  claim is_possible_brood(@brood, @week) and every fish in @brood { fish.pond != :millpond }
   claim at_home(@brood) >= room_for_adults
   claim if @week == summers_end { at_home(@brood) == room_for_adults }
+  // Each week that's over had one meal, and no tin was opened twice.
+  claim @week - 1 <= @meals.size <= min(@week, last_week)
+  claim every food in Food.all { @meals.count(meal => meal == food) <= food.tins }
 
 pub Summer is Json
 
 fn at_home(brood: [Fish]) -> Int { brood.count(fish => fish.is_home()) }
+
+// Forty different fish, and nothing about them that play would have refused by a given week.
+pub fn is_possible_brood(brood: [Fish], week: Week) -> Bool {
+  brood.size == brood_size
+    and (every id, fish in brood { fish.id == id and fish.is_possible_in(week) })
+    and (every id, fish in brood {
+      every earlier in 0..id { brood[earlier].name != fish.name }
+    })
+    and (every past in 1..=last_week { sketches_from(brood, past) <= inspections_a_week })
+    and (every past in 1..last_week { gifts_in(brood, past) <= gifts_a_week })
+}
+
+fn sketches_from(brood: [Fish], week: Week) -> Int {
+  brood.count(fish => fish.was_inspected_in(week))
+}
+
+fn gifts_in(brood: [Fish], week: Week) -> Int { brood.count(fish => fish.given_in == week) }
 
 // No fish has come or gone, and each has the name and the hidden pattern that it had.
 pub spec fn are_same_fish(now: [Fish], before: [Fish]) -> Bool {
@@ -57,6 +78,11 @@ pub fn Summer.hatch(mother: Genes, father: Genes, edit rng: Rng) -> Summer {
   chosen = names.draw_names(brood_size, edit rng)
   var brood = List<Fish>()
   for id in 0..brood_size {
+    invariant brood.size == id and every at, fry in brood {
+      fry == Fish { id: at, name: chosen[at], genes: fry.genes, length: fry.length }
+        and fry.is_possible_in(1)
+    }
+
     genes = Genes.cross(mother, father, edit rng)
     brood.push(Fish { id, name: chosen[id], genes, length: 3 * genes.vigor + rng.between(19, 26) })
   }
@@ -74,9 +100,7 @@ pub fn Summer.meal(self) -> Food? { @meals.get(@week - 1) }
 
 pub fn Summer.tins_left(self, food: Food) -> Int { food.tins - @meals.count(meal => meal == food) }
 
-pub fn Summer.inspections_left(self) -> Int {
-  inspections_a_week - @brood.count(fish => fish.was_inspected_in(@week))
-}
+pub fn Summer.inspections_left(self) -> Int { inspections_a_week - sketches_from(@brood, @week) }
 
 // The most fish that the neighbors will take this week. They always leave the keeper six.
 pub fn Summer.most_gifts(self) -> Size {
@@ -194,10 +218,21 @@ spec fn destination(fish: Fish, taker: Neighbor?) -> Pond {
 }
 
 fn a_week_later(brood: [Fish], takers: [Neighbor?], week: Week, home_rate: u8) -> List<Fish> {
-  proved require takers.size == brood.size
-  proved require every id, taker in takers { taker is none or brood[id].is_home() }
+  proved require takers.size == brood.size and every fish in brood { fish.is_possible_in(week) }
+  proved require week <= last_week and home_rate <= Food.bloodworms.richness
+  proved require every id, taker in takers {
+    if taker is some(neighbor) {
+      brood[id].is_home() and neighbors.callers(week).has(neighbor)
+    }
+  }
+
   claim are_same_fish(result, brood) and at_home(result) == at_home(brood) - filled(takers)
   claim every id, fish in result { fish.pond == destination(brood[id], takers[id]) }
+  claim every id, fish in result { fish == brood[id].a_week_later(takers[id], week, home_rate) }
+  claim every past in 1..=last_week { sketches_from(result, past) == sketches_from(brood, past) }
+  claim every past in 1..=last_week {
+    gifts_in(result, past) == if past == week { filled(takers) } else { gifts_in(brood, past) }
+  }
 
   var later = List<Fish>()
   for id, fish in brood { later.push(fish.a_week_later(takers[id], week, home_rate)) }

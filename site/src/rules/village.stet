@@ -1,10 +1,11 @@
 // Every fish that has ever hatched, summer after summer.
 import json { Json }
 import random
+import ./calendar { summers_end }
 import ./fish { Fish }
 import ./genes { Genes }
 import ./growth { room_for_adults }
-import ./summer { FishId, Refusal, Summer, are_same_fish, brood_size }
+import ./summer { FishId, Refusal, Summer, are_same_fish, brood_size, is_possible_brood }
 
 pub data Parent { name: Text, genes: Genes }
 
@@ -14,14 +15,22 @@ pub type Village {
   pub readonly father: Parent,
   pub readonly earlier_broods: List<List<Fish>> = [],
 }
-  claim every brood in @earlier_broods { has_moved_out(brood) }
+  claim every brood in @earlier_broods {
+    is_possible_brood(brood, summers_end) and has_moved_out(brood)
+  }
+  claim if @earlier_broods.last() is some(brood) {
+    @mother.was_kept_from(brood) and @father.was_kept_from(brood) and @mother.name != @father.name
+  }
 
 pub Village is Json
 
 fn has_moved_out(brood: [Fish]) -> Bool {
-  brood.size == brood_size
-    and brood.all(fish => not fish.is_home())
-    and brood.count(fish => fish.pond == :millpond) >= room_for_adults
+  brood.all(fish => not fish.is_home())
+    and brood.count(fish => fish.pond == :millpond) == room_for_adults
+}
+
+fn Parent.was_kept_from(self, brood: [Fish]) -> Bool {
+  brood.any(fish => fish.pond == :millpond and fish.name == @name and fish.genes == @genes)
 }
 
 // The first spawn is a present from a breeder far away, who keeps its parents.
@@ -60,10 +69,11 @@ pub fn Village.spawn(edit self, mother: FishId, father: FishId, seed: Int) {
 fn moved_out(brood: [Fish]) -> List<Fish> {
   claim are_same_fish(result, brood)
   claim every id, fish in brood {
-    result[id].pond == if fish.is_home() { :millpond } else { fish.pond }
+    result[id] == Fish { ..fish, pond: if fish.is_home() { :millpond } else { fish.pond } }
   }
 
-  claim result.count(fish => fish.pond == :millpond) >= brood.count(fish => fish.is_home())
+  claim result.count(fish => fish.pond == :millpond)
+    == brood.count(fish => fish.is_home()) + brood.count(fish => fish.pond == :millpond)
 
   var moved = List<Fish>()
   for fish in brood {

@@ -1,6 +1,7 @@
-import ./fish { fish_in }
+import ./fish { Inspection, fish_in }
+import ./growth { Food }
 import ./reckoning { scored_summer }
-import ./summer { even_summer, ids, with_fish }
+import ./summer { even_summer, ids, play_week, with_fish }
 
 pub fn village_in(summer: Summer) -> Village { Village { ..Village(1), summer } }
 
@@ -20,4 +21,98 @@ test "the young take their pace from both of the chosen parents" {
   var village = village_in(with_fish(summer, 5, fish => fish.genes.pace = 130))
   village.spawn(2, 5, each(0..5))
   expect 147 <= village.summer.brood.sum(fish => fish.genes.pace) / 40 <= 163
+}
+
+// A saved game with none of the rules, as someone might edit it by hand.
+pub data Save {
+  summer: SavedSummer,
+  mother: Parent,
+  father: Parent,
+  earlier_broods: List<List<Fish>>,
+}
+
+pub data SavedSummer { brood: List<Fish>, week: Int, meals: List<Food> }
+pub Save is Json
+
+// It's week 5 of the second summer. Fish 0 to 5 were sketched in week 1, and 6 to 11 left in
+// week 2.
+pub fn edited_save(change: fn(edit Save)) -> Text {
+  var village = village_in(scored_summer(0))
+  village.spawn(3, 4, 9)
+  for id in 0..6 { village.summer.inspect(id) }
+  for week in 1..5 {
+    play_week(edit village.summer, ids(6, if week == 2 { 12 } else { 6 }))
+  }
+
+  var save = json.decode<Save>(json.encode(village))
+  change(edit save)
+  json.encode(save)
+}
+
+fn is_believed(change: fn(edit Save)) -> Bool {
+  json.try_decode<Village>(edited_save(change)) is not none
+}
+
+test "a saved game needs a meal for each week that's over, from tins that the keeper had" {
+  for count in [0, 3, 4, 5, 6] {
+    expect is_believed(it => it.summer.meals = List.filled(count, Food.flakes)) == (4 <= count <= 5)
+  }
+
+  expect is_believed(it => it.summer.meals = [:duckweed, :duckweed, :duckweed, :flakes])
+  expect not is_believed(it => it.summer.meals = List.filled(4, Food.duckweed))
+}
+
+test "a saved fish can't be shorter than a fry, or longer than it has had time to grow" {
+  length = each(-50, 0, 42, 43, 119, 120, 90_000_000_000)
+  expect is_believed(it => it.summer.brood[20].length = length) == (43 <= length <= 119)
+  expect is_believed(it => it.earlier_broods[0][20].length = length) == (43 <= length <= 120)
+}
+
+test "a saved fish is at home, or went in an earlier week to a neighbor who called then" {
+  expect not is_believed(it => it.summer.brood[20].pond = :millpond)
+  expect not is_believed(it => it.summer.brood[20].pond = :neighbor(:pia))
+  expect not is_believed(it => it.summer.brood[20].given_in = 1)
+  expect not is_believed(it => it.summer.brood[6].plan = :offer)
+
+  // Mrs. Akane calls in weeks 2, 3 and 6, and six fish have already left in week 2.
+  for week in 1..=6 {
+    is_accepted = is_believed(it => {
+      it.summer.brood[20].pond = :neighbor(:akane)
+      it.summer.brood[20].given_in = week
+    })
+
+    expect is_accepted == (week == 3)
+  }
+}
+
+fn is_sketch_believed(id: Int, week: Int, length: Int) -> Bool {
+  is_believed(it => it.summer.brood[id].inspection = Inspection { week, length })
+}
+
+test is_sketch_believed {
+  20, 4, 50             => true
+  20, 6, 50             => false  // This would show colors that are still hidden.
+  20, 1, 50             => false  // It would be that week's seventh.
+  6, 3, 50              => false  // The fish had left.
+  20, 5, 50             => false  // The fish is longer than that this week.
+  20, 4, 90_000_000_000 => false
+}
+
+test "no saved brood, of this summer or an earlier one, has a fish twice or a fish missing" {
+  expect is_believed(_ => {})
+  expect not is_believed(it => it.summer.brood[21].name = copy it.summer.brood[20].name)
+  expect not is_believed(it => it.summer.brood.truncate(39))
+  expect not is_believed(it => it.earlier_broods[0][7].id = 6)
+  expect not is_believed(it => it.earlier_broods[0].truncate(39))
+  expect not is_believed(it => it.earlier_broods[0][0].pond = :home)
+  expect not is_believed(it => {
+    it.earlier_broods[0][20].pond = :millpond
+    it.earlier_broods[0][20].given_in = none
+  })
+}
+
+test "a saved brood's parents are two of last summer's six" {
+  expect not is_believed(it => it.mother.name = "Fry 20")
+  expect not is_believed(it => it.father.genes.tail = 110)
+  expect not is_believed(it => it.father = copy it.mother)
 }
