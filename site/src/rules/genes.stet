@@ -29,6 +29,8 @@ pub type Vigor = Int where 8 <= it <= 11
 // `pigment_seed` decides where the pigment lies thinnest. It has nothing to do with the pattern.
 pub data Genes { pattern: Pattern, pigment_seed: u16, pace: Pace, tail: Tail, vigor: Vigor }
 
+pub fn Genes.repainted(self, pattern: Pattern) -> Genes { Genes { ..self, pattern } }
+
 // The pigment is thinnest on the flanks, and lingers along the spine.
 fn pigment_depth(seed: u16, patch: Patch) -> Int {
   claim 0 <= result <= deepest_pigment
@@ -86,11 +88,11 @@ pub fn Genes.wild(edit rng: Rng) -> Genes {
   }
 }
 
-pub fn Genes.cross(mother: Genes, father: Genes, edit rng: Rng) -> Genes {
+pub fn Genes.cross(mother: Genes, father: Genes, edit rng: Rng, edit color_rng: Rng) -> Genes {
   claim (result.pace - (mother.pace + father.pace) / 2).abs() <= pace_drift
 
   Genes {
-    pattern: Pattern.cross(mother.pattern, father.pattern, edit rng),
+    pattern: Pattern.cross(mother.pattern, father.pattern, edit color_rng),
     pigment_seed: u16.wrap(rng.next()),
     pace: blend(mother.pace, father.pace, pace_drift, edit rng).clamp(slowest_pace, fastest_pace),
     tail: blend(mother.tail, father.tail, 20, edit rng).clamp(50, 110),

@@ -1,9 +1,9 @@
 import random
 
 pub fn some_genes(seed: Int) -> Genes {
-  var rng = random.new(seed)
+  var rng = random.new(seed), color_rng = random.stream(seed, 1)
   (mother, father) = (Genes.wild(edit rng), Genes.wild(edit rng))
-  Genes.cross(mother, father, edit rng)
+  Genes.cross(mother, father, edit rng, edit color_rng)
 }
 
 fn bronze_patches(genes: Genes, week: Week) -> Int {
@@ -28,10 +28,10 @@ test "the clearing week is the first with no bronze" {
 }
 
 test "most of a fish's blotches are its parents'" {
-  var rng = random.new(7)
+  var rng = random.new(7), color_rng = random.new(8)
   (mother, father) = (some_genes(1), some_genes(2))
   known = mother.pattern.blotches + father.pattern.blotches
-  young = List.filled_by(100, _ => Genes.cross(mother, father, edit rng))
+  young = List.filled_by(100, _ => Genes.cross(mother, father, edit rng, edit color_rng))
   inherited = young.sum(genes => genes.pattern.blotches.count(blotch => known.has(blotch)))
   expect 230 < inherited < 310
 }

@@ -1,4 +1,4 @@
-import random { Rng }
+import random
 
 // There are comets here, and things from the garden and the pantry. None hints at a color.
 const names = """
@@ -21,10 +21,11 @@ fn are_in_order(some_names: [Text]) -> Bool {
 }
 
 // Returns different names, in alphabetical order.
-pub fn draw_names(count: Size, edit rng: Rng) -> List<Text> {
+pub fn draw_names(count: Size, seed: u64) -> List<Text> {
   claim are_in_order(result)
 
   prove is_alphabetical
+  var rng = random.new(seed)
   drawn = rng.sample(all_names, count)
   prove every later, name in drawn {
     every earlier in 0..later { drawn[earlier] != name }

@@ -1,13 +1,16 @@
 // One brood's summer, and all that the keeper can do in it.
 import json { Json }
-import random { Rng }
 import ./calendar { Week, last_week, summers_end }
 import ./fish { Fish, Inspection, Plan, Pond }
 import ./genes { Genes }
 import ./growth { Food, room_for_adults }
+import ./hatching { Seeds, hatchling }
 import ./look { Look }
 import ./names
 import ./neighbors { Neighbor, filled }
+import ./pattern { Pattern }
+
+part secrecy
 
 pub const brood_size = 40
 pub const inspections_a_week = 6
@@ -72,22 +75,16 @@ spec fn are_unmoved(now: [Fish], before: [Fish]) -> Bool {
   are_same_fish(now, before) and every id, fish in now { fish.pond == before[id].pond }
 }
 
-pub fn Summer.hatch(mother: Genes, father: Genes, edit rng: Rng) -> Summer {
-  claim result.week == 1 and result.home_count() == brood_size
-
-  chosen = names.draw_names(brood_size, edit rng)
-  var brood = List<Fish>()
-  for id in 0..brood_size {
-    invariant brood.size == id and every at, fry in brood {
-      fry == Fish { id: at, name: chosen[at], genes: fry.genes, length: fry.length }
-        and fry.is_possible_in(1)
-    }
-
-    genes = Genes.cross(mother, father, edit rng)
-    brood.push(Fish { id, name: chosen[id], genes, length: 3 * genes.vigor + rng.between(19, 26) })
+pub fn Summer.hatch(mother: Genes, father: Genes, seeds: Seeds) -> Summer {
+  claim result.week == 1 and result.meals.is_empty() and result.home_count() == brood_size
+  claim every id, name in names.draw_names(brood_size, seeds.looks) {
+    result.brood[id] == hatchling(id, name, mother, father, seeds)
   }
 
-  Summer { brood }
+  chosen = names.draw_names(brood_size, seeds.looks)
+  Summer {
+    brood: List.filled_by(brood_size, id => hatchling(id, chosen[id], mother, father, seeds)),
+  }
 }
 
 pub fn Summer.is_over(self) -> Bool { @week == summers_end }

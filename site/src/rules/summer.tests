@@ -1,12 +1,11 @@
 import random
 import ./fish { fish_in }
 import ./look { patch_count }
-import ./pattern { Pattern }
 
 pub fn some_summer(seed: Int) -> Summer {
   var rng = random.new(seed)
   (mother, father) = (Genes.wild(edit rng), Genes.wild(edit rng))
-  Summer.hatch(mother, father, edit rng)
+  Summer.hatch(mother, father, Seeds(seed))
 }
 
 // Feeds flakes, offers those of these fish that are still at home, and ends the week.

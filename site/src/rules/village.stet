@@ -5,6 +5,7 @@ import ./calendar { summers_end }
 import ./fish { Fish }
 import ./genes { Genes }
 import ./growth { room_for_adults }
+import ./hatching { Seeds }
 import ./summer { FishId, Refusal, Summer, are_same_fish, brood_size, is_possible_brood }
 
 pub data Parent { name: Text, genes: Genes }
@@ -35,10 +36,10 @@ fn Parent.was_kept_from(self, brood: [Fish]) -> Bool {
 
 // The first spawn is a present from a breeder far away, who keeps its parents.
 pub fn Village.new(seed: Int) -> Village {
-  var rng = random.new(seed)
+  var rng = random.stream(seed, 1)
   mother = Parent { name: "Caroline", genes: Genes.wild(edit rng) }
   father = Parent { name: "Edmond", genes: Genes.wild(edit rng) }
-  Village { summer: Summer.hatch(mother.genes, father.genes, edit rng), mother, father }
+  Village { summer: Summer.hatch(mother.genes, father.genes, Seeds(seed)), mother, father }
 }
 
 pub fn Village.year(self) -> Int { @earlier_broods.size + 1 }
@@ -55,6 +56,13 @@ pub fn Village.spawn(edit self, mother: FishId, father: FishId, seed: Int) {
   claim if succeeds { @earlier_broods == old @earlier_broods + [moved_out(grown)] }
   claim if succeeds { @summer.home_count() == brood_size }
 
+  // The young are those of the two that were chosen, and so are the portraits of their parents.
+  claim if succeeds {
+    @summer == Summer.hatch(grown[mother].genes, grown[father].genes, Seeds(seed))
+      and @mother == Parent { name: grown[mother].name, genes: grown[mother].genes }
+      and @father == Parent { name: grown[father].name, genes: grown[father].genes }
+  }
+
   if not @summer.is_over() { fail Refusal.too_young }
   (first, second) = (@summer.brood[mother], @summer.brood[father])
   if not first.is_home() or not second.is_home() { fail Refusal.given_away }
@@ -62,8 +70,7 @@ pub fn Village.spawn(edit self, mother: FishId, father: FishId, seed: Int) {
   @earlier_broods.push(moved_out(@summer.brood))
   @mother = Parent { name: first.name, genes: first.genes }
   @father = Parent { name: second.name, genes: second.genes }
-  var rng = random.new(seed)
-  @summer = Summer.hatch(@mother.genes, @father.genes, edit rng)
+  @summer = Summer.hatch(@mother.genes, @father.genes, Seeds(seed))
 }
 
 fn moved_out(brood: [Fish]) -> List<Fish> {

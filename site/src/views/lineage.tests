@@ -31,7 +31,7 @@ test "a parent's card says when its bronze had gone" {
   set_time_limit(120s)
   summer = with_fish(scored_summer(0), 0, fish => fish.genes.pace = 180)
 
-  // This fish has cleared a depth of 1,260 by the fifth week, and its deepest pigment is 1,300.
+  // This fish has cleared a depth of 1,260 by the fifth week, and some of its pigment is deeper.
   expect summer.brood[0].look(5).count(:bronze) > 0
   expect open_game(summer).texts(css(".pairing small"))[0] == "Clear by week 6"
 }

@@ -59,9 +59,9 @@ test "going to see a fish opens its card, where the summer can be wound back" {
 
 test "a fish that left late is shown with the colors that it had by then" {
   set_time_limit(120s)
-  tab = open_game(with_fish(scored_summer(25), 7, fish => fish.genes.pace = 130))
+  tab = open_game(with_fish(scored_summer(25), 6, fish => fish.genes.pace = 130))
   tab.click("Mrs. Akane (8)")
-  expect tab.texts(css(".grown li"))[0] == "Fry 7 Snow 5 Left in week 10"
+  expect tab.texts(css(".grown li"))[0] == "Fry 6 Snow 5 Left in week 10"
   expect shade_on(tab, css(".grown li:first-child .then canvas"), 0.36, 0.5) == :white
 }
 
