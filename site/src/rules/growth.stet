@@ -23,6 +23,9 @@ pub table Food | label: Str   | richness: Size | waste: Size | tins: Size {
 
 // How full a pond is, as a percentage. A fish needs room by the square of its length.
 pub fn crowding(lengths: [Int], food: Food) -> Int {
+  // These are far past any real pond, and keep the squares and their sum from overflowing.
+  proved require lengths.size <= 1000 and every length in lengths { 0 <= length <= 1000 }
+
   lengths.sum(length => length * length) * food.waste / pond_room
 }
 

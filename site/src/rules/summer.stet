@@ -42,6 +42,8 @@ pub type Summer {
   // Each week that's over had one meal, and no tin was opened twice.
   claim @week - 1 <= @meals.size <= min(@week, last_week)
   claim every food in Food.all { @meals.count(meal => meal == food) <= food.tins }
+  // No move, even one that's added later, swaps a fish, changes its genes or turns time back.
+  claim every method { are_same_fish(@brood, old @brood) and @week >= old @week }
 
 pub Summer is Json
 
@@ -75,6 +77,12 @@ spec fn are_unmoved(now: [Fish], before: [Fish]) -> Bool {
   are_same_fish(now, before) and every id, fish in now { fish.pond == before[id].pond }
 }
 
+spec fn changes_only(id: FishId, now: Summer, before: Summer) -> Bool {
+  now.week == before.week
+    and now.meals == before.meals
+    and every other, fish in before.brood { other == id or now.brood[other] == fish }
+}
+
 pub fn Summer.hatch(mother: Genes, father: Genes, seeds: Seeds) -> Summer {
   claim result.week == 1 and result.meals.is_empty() and result.home_count() == brood_size
   claim every id, name in names.draw_names(brood_size, seeds.looks) {
@@ -106,7 +114,13 @@ pub fn Summer.most_gifts(self) -> Size {
 }
 
 pub fn Summer.feed(edit self, food: Food) {
-  claim identical(@brood, old @brood)
+  claim never panics
+  claim identical(@brood, old @brood) and @week == old @week
+  claim succeeds == old (not @is_over() and @meal() is none and @tins_left(food) > 0)
+  claim @meals == if succeeds { old @meals + [food] } else { old @meals }
+
+  // Fish that have just been fed are never called hungry.
+  claim if succeeds { @meal() == food and @obstacle() != :not_fed }
 
   if @is_over() { fail Refusal.summer_is_over }
   if @meal() is not none { fail Refusal.already_fed }
@@ -116,7 +130,19 @@ pub fn Summer.feed(edit self, food: Food) {
 
 // A second look at a fish in the same week is free.
 pub fn Summer.inspect(edit self, id: FishId) {
-  claim are_unmoved(@brood, old @brood)
+  spec netted = (old @brood)[id]
+  claim never panics
+  claim are_unmoved(@brood, old @brood) and changes_only(id, self, old self)
+  claim succeeds
+    == old (not @is_over()
+      and netted.is_home()
+      and (netted.was_inspected_in(@week) or @inspections_left() > 0))
+  claim @brood[id]
+    == if fails {
+      netted
+    } else {
+      Fish { ..netted, inspection: Inspection { week: @week, length: netted.length } }
+    }
 
   @check_in_reach(id)
   if @brood[id].was_inspected_in(@week) { return }
@@ -125,7 +151,11 @@ pub fn Summer.inspect(edit self, id: FishId) {
 }
 
 pub fn Summer.set_plan(edit self, id: FishId, plan: Plan) {
-  claim are_unmoved(@brood, old @brood)
+  spec marked = (old @brood)[id]
+  claim never panics
+  claim are_unmoved(@brood, old @brood) and changes_only(id, self, old self)
+  claim succeeds == (not @is_over() and marked.is_home())
+  claim @brood[id] == if fails { marked } else { Fish { ..marked, plan } }
 
   @check_in_reach(id)
   @brood[id].plan = plan
@@ -133,7 +163,17 @@ pub fn Summer.set_plan(edit self, id: FishId, plan: Plan) {
 
 // Changes the plan of every fish at home whose plan is `from`.
 pub fn Summer.change_plans(edit self, from: Plan, to: Plan) {
-  claim are_unmoved(@brood, old @brood)
+  claim never panics
+  claim are_unmoved(@brood, old @brood) and @week == old @week and @meals == old @meals
+  claim fails == @is_over()
+  claim every id, fish in old @brood {
+    @brood[id]
+      == if succeeds and fish.is_home() and fish.plan == from {
+        Fish { ..fish, plan: to }
+      } else {
+        fish
+      }
+  }
 
   if @is_over() { fail Refusal.summer_is_over }
   for id in 0..brood_size {
@@ -182,6 +222,8 @@ pub proof fn neighbors_go_by_looks(one: Summer, other: Summer) {
 
 // How full the pond will be on this food, once the neighbors have taken their fish.
 pub fn Summer.crowding(self, food: Food) -> Int {
+  claim never panics
+
   takers = @takers()
   staying = @brood.filter(fish => fish.is_home() and takers[fish.id] is none)
   growth.crowding(staying.map(fish => fish.length), food)
@@ -189,9 +231,10 @@ pub fn Summer.crowding(self, food: Food) -> Int {
 
 // The neighbors choose, and then every fish grows for a week in whichever pond it's in.
 pub fn Summer.end_week(edit self) {
+  claim never panics
   claim fails == (old @obstacle() is not none)
   claim if fails { identical(self, old self) } else { @week == old @week + 1 }
-  claim are_same_fish(@brood, old @brood)
+  claim are_same_fish(@brood, old @brood) and @meals == old @meals
 
   // Where a fish goes follows from the pail, and so from nothing that's hidden.
   claim if succeeds {
@@ -203,11 +246,33 @@ pub fn Summer.end_week(edit self) {
   // Nobody loses a fish that they didn't offer, whether they're the keeper or a neighbor.
   claim every id, fish in old @brood { fish.is_offered() or @brood[id].pond == fish.pond }
 
+  // No fish shrinks or loses its sketch, and no offer is left standing.
+  claim every id, fish in old @brood {
+    @brood[id].length >= fish.length and @brood[id].inspection == fish.inspection
+  }
+
+  claim if succeeds {
+    every fish in @brood { fish.plan != :offer }
+  }
+
   if @obstacle() is some(refusal) { fail refusal }
   food = @meal() else panic("hunger is an obstacle")
   rate = growth.growth_rate(@crowding(food), food)
   @brood = a_week_later(@brood, @takers(), @week, rate)
   @week += 1
+}
+
+// Nothing calls this. It proves that no summer, whether played or read from a save, is a dead end.
+pub fn any_week_can_end(take summer: Summer) -> Bool {
+  claim succeeds and result
+
+  if summer.is_over() { return true }
+  week = summer.week
+  if summer.meal() is none { summer.feed(:flakes) }
+  summer.change_plans(:keep, :offer)
+  summer.change_plans(:undecided, :offer)
+  summer.end_week()
+  summer.week == week + 1
 }
 
 spec fn destination(fish: Fish, taker: Neighbor?) -> Pond {

@@ -47,6 +47,7 @@ pub fn Village.year(self) -> Int { @earlier_broods.size + 1 }
 // Begins the next summer with the young of two of the keeper's six.
 pub fn Village.spawn(edit self, mother: FishId, father: FishId, seed: Int) {
   spec grown = old @summer.brood
+  claim never panics
   claim succeeds
     == (old @summer.is_over()
       and mother != father
