@@ -27,3 +27,79 @@ pub proof fn fry_tell_nothing_hidden(
     }
   }
 }
+
+// The two summers are the same in all but their fish's patterns.
+spec fn differ_only_in_color(one: Summer, other: Summer) -> Bool {
+  one.week == other.week and one.meals == other.meals and are_repaintings(one.brood, other.brood)
+}
+
+// What's more, those patterns differ only where they're still under the bronze.
+spec fn differ_only_unseen(one: Summer, other: Summer) -> Bool {
+  differ_only_in_color(one, other) and every id, fish in one.brood {
+    fish.genes.skin(one.week) == other.brood[id].genes.skin(one.week)
+  }
+}
+
+// Neither the neighbors nor the figures that the keeper plans by can tell such summers apart.
+pub proof fn forecasts_tell_nothing_hidden(one: Summer, other: Summer, food: Food) {
+  require differ_only_unseen(one, other)
+  claim one.takers() == other.takers()
+  claim one.crowding(food) == other.crowding(food)
+  claim one.obstacle() == other.obstacle() and one.most_gifts() == other.most_gifts()
+  claim one.inspections_left() == other.inspections_left()
+
+  prove one.pail() == other.pail()
+  prove one.offered_count() == other.offered_count()
+  prove one.takers() == other.takers()
+  prove one.staying_lengths() == other.staying_lengths()
+}
+
+// The rest make one move in two such summers. It's refused in both or in neither, and leaves each
+// fish with the same length, pond, mark and sketch in both. So the two stay alike until a patch
+// that differs is uncovered. Nothing calls these, and a new move needs one of its own.
+fn refusal_of(move: fn() fails Refusal) -> Refusal? {
+  move() catch refusal { return refusal }
+  none
+}
+
+pub fn feeding_tells_nothing(edit one: Summer, edit other: Summer, food: Food) -> Bool {
+  proved require differ_only_unseen(one, other)
+  claim result and differ_only_in_color(one, other)
+
+  refusal_of(() => one.feed(food)) == refusal_of(() => other.feed(food))
+}
+
+pub fn inspecting_tells_nothing(edit one: Summer, edit other: Summer, id: FishId) -> Bool {
+  proved require differ_only_unseen(one, other)
+  claim result and differ_only_in_color(one, other)
+
+  proof forecasts_tell_nothing_hidden(one, other, :flakes)
+  refusal_of(() => one.inspect(id)) == refusal_of(() => other.inspect(id))
+}
+
+pub fn marking_tells_nothing(edit one: Summer, edit other: Summer, id: FishId, plan: Plan) -> Bool {
+  proved require differ_only_unseen(one, other)
+  claim result and differ_only_in_color(one, other)
+
+  refusal_of(() => one.set_plan(id, plan)) == refusal_of(() => other.set_plan(id, plan))
+}
+
+pub fn marking_all_tells_nothing(
+  edit one: Summer,
+  edit other: Summer,
+  from: Plan,
+  to: Plan,
+) -> Bool {
+  proved require differ_only_unseen(one, other)
+  claim result and differ_only_in_color(one, other)
+
+  refusal_of(() => one.change_plans(from, to)) == refusal_of(() => other.change_plans(from, to))
+}
+
+pub fn a_week_tells_nothing(edit one: Summer, edit other: Summer) -> Bool {
+  proved require differ_only_unseen(one, other)
+  claim result and differ_only_in_color(one, other)
+
+  proof forecasts_tell_nothing_hidden(one, other, one.meal() else :flakes)
+  refusal_of(() => one.end_week()) == refusal_of(() => other.end_week())
+}

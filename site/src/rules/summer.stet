@@ -224,9 +224,13 @@ pub proof fn neighbors_go_by_looks(one: Summer, other: Summer) {
 pub fn Summer.crowding(self, food: Food) -> Int {
   claim never panics
 
+  growth.crowding(@staying_lengths(), food)
+}
+
+// A fish that has gone, or is about to, takes up no room.
+fn Summer.staying_lengths(self) -> List<Int> {
   takers = @takers()
-  staying = @brood.filter(fish => fish.is_home() and takers[fish.id] is none)
-  growth.crowding(staying.map(fish => fish.length), food)
+  @brood.map(fish => if fish.is_home() and takers[fish.id] is none { fish.length } else { 0 })
 }
 
 // The neighbors choose, and then every fish grows for a week in whichever pond it's in.
@@ -240,6 +244,17 @@ pub fn Summer.end_week(edit self) {
   claim if succeeds {
     every id, taker in neighbors.share_out(old @pail(), old @week, old @most_gifts()) {
       @brood[id].pond == destination((old @brood)[id], taker)
+    }
+  }
+
+  // How much it grows follows from its vigor, its food and its room.
+  claim if succeeds and old @meal() is some(food) {
+    every id, fish in old @brood {
+      @brood[id] == fish.a_week_later(
+        (old @takers())[id],
+        old @week,
+        growth.growth_rate(old @crowding(food), food),
+      )
     }
   }
 

@@ -1,6 +1,8 @@
-import test_tabs { css, open_tab, role }
+import test_tabs { BrowserTab, css, open_tab, role, wait }
 import ../keeper { open_game, pass_week }
-import ../rules/summer { even_summer, play_week, with_fish }
+import ../rules/genes { made_plain }
+import ../rules/look { Shade }
+import ../rules/summer { Summer, even_summer, play_week, with_fish }
 
 with test_tabs
 
@@ -60,4 +62,52 @@ test "two tabs share one pond" {
   expect second.is_disabled("Feed duckweed")
   first.click("End the week")
   expect first.is_visible("You have 34 left.") and second.is_visible("You have 34 left.")
+}
+
+// No fish shows a color before week 3. Every third one hides `few`, and the others hide `most`.
+fn hiding(few: Shade, most: Shade) -> Summer {
+  var summer = even_summer()
+  for id in 0..40 {
+    summer = with_fish(summer, id, fish => {
+      fish.genes = made_plain(fish.genes, if id % 3 == 0 { few } else { most })
+      fish.genes.pace = 100
+      while fish.look(2).count(:bronze) < 300 {
+        fish.genes.pigment_seed = fish.genes.pigment_seed +% 1
+      }
+    })
+  }
+
+  summer
+}
+
+fn some_pixels(tab: BrowserTab, canvas: Str) -> Text {
+  box = tab.bounding_box(canvas)
+  colors = List.filled_by(64, i => {
+    tab.color_at(canvas, box.width * F64(4 + i % 8) / 15.0, box.height * F64(4 + i / 8) / 15.0)
+  })
+
+  colors.map(color => "{color.r} {color.g} {color.b}").join(", ")
+}
+
+// What a keeper sees who inspects one fish, offers them all, and ends the first week.
+fn sights(summer: Summer) -> List<Text> {
+  tab = open_game(summer)
+  wait(1s)
+  var seen: List<Text> = [tab.screen(), some_pixels(tab, css(".pond"))]
+  tab.click("Fry 3")
+  seen.extend([tab.screen(), some_pixels(tab, css(".bowl"))])
+  tab.click("Put it back")
+  tab.click("Offer all but keepers")
+  seen.extend([tab.screen(), some_pixels(tab, css(".roster canvas"))])
+  pass_week(tab)
+  wait(1s)
+  expect tab.is_visible("You have 34 left.")
+  seen.extend([tab.screen(), some_pixels(tab, css(".pond"))])
+  tab.close()
+  seen
+}
+
+test "the page reads and looks the same, whichever colors are under the bronze" {
+  set_time_limit(180s)
+  expect sights(hiding(:red, :white)) == sights(hiding(:white, :red))
 }
