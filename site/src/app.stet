@@ -13,6 +13,9 @@ import ./views/tour { Tour }
 // This is the only way to lose a fish, so the keeper has to agree to it.
 claim before game.start_over() { dialog.confirm returned true }
 
+// Nothing goes around that. A move keeps every fish, and a new game replaces none that can be read.
+claim never uses Storage.set except [game.start_over, game.play, game.save_if_new]
+
 action ask_to_start_over() {
   skip if running
 

@@ -3,8 +3,8 @@ import storage
 import widgets/toasts
 import ./rules/fish { Plan }
 import ./rules/growth { Food }
-import ./rules/summer { FishId, Refusal, Summer }
-import ./rules/village { Village }
+import ./rules/summer { FishId }
+import ./rules/village { Move, Village }
 
 var first_village = Village(new_seed())
 live saved = storage.slot("comets", @first_village)
@@ -12,7 +12,9 @@ pub live village = @saved.value
 pub live summer = @village.summer
 
 // Otherwise a reload before the first move would hatch another forty.
-task save_first_village {
+task save_first_village { save_if_new() }
+
+pub fn save_if_new() {
   if @saved.found is not none { return }
 
   // A slot won't save its own default over text that it can't read, so that takes another village.
@@ -21,32 +23,24 @@ task save_first_village {
 
 fn new_seed() -> Int { Random.below(1_000_000_000) }
 
-pub fn feed(food: Food) { play(it => it.feed(food)) }
+pub fn feed(food: Food) { play(:feed(food)) }
 
-pub fn inspect(id: FishId) { play(it => it.inspect(id)) }
+pub fn inspect(id: FishId) { play(:inspect(id)) }
 
-pub fn set_plan(id: FishId, plan: Plan) { play(it => it.set_plan(id, plan)) }
+pub fn set_plan(id: FishId, plan: Plan) { play(:set_plan(id, plan)) }
 
-// Choosing the plan that a fish already has takes it back.
-pub fn toggle_plan(id: FishId, plan: Plan) {
-  play(it => it.set_plan(id, if it.brood[id].plan == plan { :undecided } else { plan }))
-}
+pub fn toggle_plan(id: FishId, plan: Plan) { play(:toggle_plan(id, plan)) }
 
-pub fn offer_undecided() { play(it => it.change_plans(:undecided, :offer)) }
+pub fn offer_undecided() { play(:offer_undecided) }
 
-pub fn withdraw_offers() { play(it => it.change_plans(:offer, :undecided)) }
+pub fn withdraw_offers() { play(:withdraw_offers) }
 
-pub fn end_week() { play(it => it.end_week()) }
+pub fn end_week() { play(:end_week) }
 
-pub fn spawn(mother: FishId, father: FishId) {
-  seed = new_seed()
-  change(it => it.spawn(mother, father, seed))
-}
+pub fn spawn(mother: FishId, father: FishId) { play(:spawn(mother, father, new_seed())) }
 
 pub fn start_over() { @saved.set(Village(new_seed())) }
 
-fn play(move: pure fn(edit Summer) fails Refusal) { change(it => move(edit it.summer)) }
-
-fn change(move: pure fn(edit Village) fails Refusal) {
-  @saved.change(it => move(edit it)) catch refusal { toasts.show(refusal.message) }
+pub fn play(move: Move) {
+  @saved.change(it => it.play(move)) catch refusal { toasts.show(refusal.message) }
 }

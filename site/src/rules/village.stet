@@ -2,16 +2,26 @@
 import json { Json }
 import random
 import ./calendar { summers_end }
-import ./fish { Fish }
+import ./fish { Fish, Plan }
 import ./genes { Genes }
-import ./growth { room_for_adults }
+import ./growth { Food, room_for_adults }
 import ./hatching { Seeds }
 import ./summer { FishId, Refusal, Summer, are_same_fish, brood_size, is_possible_brood }
 
 pub data Parent { name: Text, genes: Genes }
 
+pub type Move =
+  | feed(Food)
+  | inspect(FishId)
+  | set_plan(FishId, Plan)
+  | toggle_plan(FishId, Plan)
+  | offer_undecided
+  | withdraw_offers
+  | end_week
+  | spawn(mother: FishId, father: FishId, seed: Int)
+
 pub type Village {
-  pub summer: Summer,
+  pub readonly summer: Summer,
   pub readonly mother: Parent,
   pub readonly father: Parent,
   pub readonly earlier_broods: List<List<Fish>> = [],
@@ -22,8 +32,17 @@ pub type Village {
   claim if @earlier_broods.last() is some(brood) {
     @mother.was_kept_from(brood) and @father.was_kept_from(brood) and @mother.name != @father.name
   }
+  claim every method { keeps_every_fish(self, old self) }
 
 pub Village is Json
+
+// Every earlier brood is as it was, and this summer's is either still here or the next of those.
+spec fn keeps_every_fish(now: Village, before: Village) -> Bool {
+  years = before.earlier_broods.size
+  now.earlier_broods.size >= years
+    and (every year, brood in before.earlier_broods { now.earlier_broods[year] == brood })
+    and are_same_fish(now.earlier_broods.get(years) else now.summer.brood, before.summer.brood)
+}
 
 fn has_moved_out(brood: [Fish]) -> Bool {
   brood.all(fish => not fish.is_home())
@@ -43,6 +62,23 @@ pub fn Village.new(seed: Int) -> Village {
 }
 
 pub fn Village.year(self) -> Int { @earlier_broods.size + 1 }
+
+pub fn Village.play(edit self, move: Move) {
+  claim never panics
+
+  match move {
+    :feed(food) => @summer.feed(food)
+    :inspect(id) => @summer.inspect(id)
+    :set_plan(id, plan) => @summer.set_plan(id, plan)
+    // Choosing the plan that a fish already has takes it back.
+    :toggle_plan(id, plan) =>
+      @summer.set_plan(id, if @summer.brood[id].plan == plan { :undecided } else { plan })
+    :offer_undecided => @summer.change_plans(:undecided, :offer)
+    :withdraw_offers => @summer.change_plans(:offer, :undecided)
+    :end_week => @summer.end_week()
+    :spawn(mother, father, seed) => @spawn(mother, father, seed)
+  }
+}
 
 // Begins the next summer with the young of two of the keeper's six.
 pub fn Village.spawn(edit self, mother: FishId, father: FishId, seed: Int) {
