@@ -73,6 +73,11 @@ pub proof fn looks_tell_nothing_hidden(fish: Fish, other: Pattern, week: Week) {
 
 // How the fish looked when it was last in the bowl.
 pub fn Fish.remembered_look(self) -> Look? {
+  claim (result is none) == (@inspection is none)
+  claim if result is some(look) and @inspection is some(seen) {
+    look.skin == @genes.skin(seen.week) and look.length == seen.length
+  }
+
   inspection = try @inspection
   Look { ..@look(inspection.week), length: inspection.length }
 }

@@ -69,6 +69,15 @@ pub fn share_out(take pail: List<Look?>, week: Week, turns: Size) -> List<Neighb
     }
   }
 
+  // Nobody goes home with one fish while another that they like better is left in the pail.
+  claim every place, taker in result {
+    every other, other_taker in result {
+      if taker is some(neighbor) and other_taker is none {
+        neighbor.is_content((old pail)[place], (old pail)[other])
+      }
+    }
+  }
+
   visitors = callers(week)
   var takers: List<Neighbor?> = List.filled(pail.size, none)
   for turn in 0..turns {
@@ -80,6 +89,14 @@ pub fn share_out(take pail: List<Look?>, week: Week, turns: Size) -> List<Neighb
       }
     }
 
+    invariant every at, taker in takers {
+      every other, other_taker in takers {
+        if taker is some(neighbor) and other_taker is none {
+          neighbor.is_content((old pail)[at], (old pail)[other])
+        }
+      }
+    }
+
     visitor = visitors[turn % visitors.size]
     place = visitor.favorite(pail) else break
     takers[place] = visitor
@@ -87,6 +104,10 @@ pub fn share_out(take pail: List<Look?>, week: Week, turns: Size) -> List<Neighb
   }
 
   takers
+}
+
+spec fn Neighbor.is_content(self, taken: Look?, left: Look?) -> Bool {
+  if taken is some(own) and left is some(other) { @liking(other) <= @liking(own) } else { true }
 }
 
 pub spec fn filled<T>(places: [T?]) -> Int { places.count(place => place is not none) }

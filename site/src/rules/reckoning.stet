@@ -12,6 +12,17 @@ pub fn Entry.was_kept(self) -> Bool { @fish.pond is not :neighbor(_) }
 pub type Reckoning { pub readonly ranking: List<Entry> }
 
 pub fn Reckoning.new(brood: [Fish]) -> Reckoning {
+  // The tour of the ponds lists these entries, so each fish has to have exactly one.
+  claim is_permutation(result.ranking.map(entry => entry.fish), brood)
+  claim every entry in result.ranking {
+    entry.id == entry.fish.id
+      and if judge(entry.fish.look(summers_end)) returns card { entry.card == card }
+  }
+
+  claim every place in 1..result.ranking.size {
+    result.ranking[place - 1].card.total() >= result.ranking[place].card.total()
+  }
+
   entries = brood.map(fish => Entry { id: fish.id, fish, card: judge(fish.look(summers_end)) })
   Reckoning { ranking: entries.sorted_by(entry => (-entry.card.total(), not entry.was_kept())) }
 }
