@@ -1,0 +1,185 @@
+// A plain model of a summer. It takes each fish's skin from the game, and works out all the rest
+// with figures of its own, so don't make it share the game's helpers.
+import json
+import ./fish { Plan, Pond }
+import ./genes { Genes }
+import ./growth { Food }
+import ./neighbors { Neighbor }
+import ./summer { FishId }
+import ./village { Move, Village }
+
+const rota: List<List<Neighbor>> = [
+  [:bram, :pia], [:akane, :whitlock], [:pia, :akane], [:whitlock, :bram],
+  [:bram, :pia], [:akane, :whitlock], [:pia, :akane], [:whitlock, :bram],
+  [:bram, :pia], [:whitlock, :akane, :pia, :bram],
+]
+
+data PlainFish {
+  name: Text,
+  genes: Genes,
+  length: Int,
+  pond: Pond = :home,
+  plan: Plan = :undecided,
+  seen_in: Int = 0,
+  left_in: Int = 0,
+}
+
+data Model { fish: List<PlainFish>, week: Int = 1, meal: Food? = none, eaten: List<Food> = [] }
+
+fn Model.can_reach(self, id: Int) -> Bool { @week <= 10 and @fish[id].pond == :home }
+
+fn Model.allows(self, move: Move) -> Bool {
+  match move {
+    :feed(food) =>
+      @week <= 10 and @meal is none and (food == :flakes or @eaten.count(it => it == food) < 3)
+    :inspect(id) =>
+      @can_reach(id) and (@fish[id].seen_in == @week or @fish.count(it => it.seen_in == @week) < 6)
+    :set_plan(id, _) | :toggle_plan(id, _) => @can_reach(id)
+    :offer_undecided | :withdraw_offers => @week <= 10
+    :end_week => @meal is not none
+      and (@week < 10 or @fish.count(it => it.pond == :home and it.plan != :offer) <= 6)
+    :spawn(_, _, _) => panic("the model is of one summer")
+  }
+}
+
+fn Model.play(edit self, move: Move) {
+  match move {
+    :feed(food) => {
+      @meal = food
+      @eaten.push(food)
+    }
+    :inspect(id) => @fish[id].seen_in = @week
+    :set_plan(id, plan) => @fish[id].plan = plan
+    :toggle_plan(id, plan) => @fish[id].plan = if @fish[id].plan == plan {
+      :undecided
+    } else {
+      plan
+    }
+    :offer_undecided => @replan(:undecided, :offer)
+    :withdraw_offers => @replan(:offer, :undecided)
+    :end_week => @end_week()
+    :spawn(_, _, _) => panic("the model is of one summer")
+  }
+}
+
+fn Model.replan(edit self, from: Plan, to: Plan) {
+  for edit fish in @fish {
+    if fish.pond == :home and fish.plan == from { fish.plan = to }
+  }
+}
+
+fn Model.end_week(edit self) {
+  @give_away()
+  @replan(:offer, :undecided)
+  @grow(@meal else panic("they've been fed"))
+  @meal = none
+  @week += 1
+}
+
+// The fish with the lowest rank is taken first.
+fn rank(fish: PlainFish, neighbor: Neighbor, week: Int) -> (Int, Int, Text) {
+  skin = fish.genes.skin(week)
+  appeal = match neighbor {
+    :akane => skin.count(shade => shade == :red)
+    :whitlock => skin.count(shade => shade == :white)
+    :pia => fish.genes.tail * (45 + 5 * week) / 100
+    :bram => fish.length
+  }
+
+  (-appeal, skin.count(shade => shade == :bronze), fish.name)
+}
+
+fn Model.give_away(edit self) {
+  for turn in 0..if @week == 10 { 40 } else { 6 } {
+    if @fish.count(it => it.pond == :home) == 6 { return }
+    neighbor = rota[@week - 1][turn % rota[@week - 1].size]
+    offered = List.filled_by(40, id => id).filter(id => @fish[id].plan == :offer)
+    chosen = offered.min_by(id => rank(@fish[id], neighbor, @week)) else return
+    @fish[chosen] = PlainFish {
+      ..@fish[chosen],
+      pond: :neighbor(neighbor),
+      plan: :undecided,
+      left_in: @week,
+    }
+  }
+}
+
+fn Model.grow(edit self, food: Food) {
+  (richness, waste) = match food {
+    :flakes => (100, 100)
+    :bloodworms => (140, 125)
+    :duckweed => (80, 70)
+  }
+
+  needed = @fish.filter(it => it.pond == :home).sum(it => it.length * it.length)
+  fullness = max(100, needed * waste / 153_600)
+  for edit fish in @fish {
+    rate = if fish.pond == :home { richness * 10_000 / (fullness * fullness) } else { 100 }
+    fish.length += (fish.genes.vigor * rate + 50) / 100
+  }
+}
+
+fn play_both(edit village: Village, edit model: Model, move: Move) {
+  if model.allows(move) {
+    model.play(move)
+    expect village.play(move) succeeds
+  } else {
+    expect village.play(move) fails _
+  }
+
+  expect (village.summer.week, village.summer.meal()) == (model.week, model.meal)
+  for id, fish in village.summer.brood {
+    plain = model.fish[id]
+    expect (fish.length, fish.pond, fish.plan) == (plain.length, plain.pond, plain.plan)
+    expect (fish.inspection?.week else 0) == plain.seen_in
+      and (fish.given_in else 0) == plain.left_in
+  }
+}
+
+// Some chores take a run of fish, so that the limits of six are often met.
+type Run = Int where 1 <= it <= 8
+
+type Chore =
+  | feed(Food)
+  | inspect(FishId, Run)
+  | mark(FishId, Run, Plan)
+  | toggle(FishId, Run, Plan)
+  | offer_rest
+  | take_back
+
+type Chores = List<Chore> where it.size <= 5
+
+fn moves_for(chore: Chore) -> List<Move> {
+  match chore {
+    :feed(food) => [:feed(food)]
+    :inspect(id, run) => List.filled_by(run, i => Move.inspect((id + i) % 40))
+    :mark(id, run, plan) => List.filled_by(run, i => Move.set_plan((id + i) % 40, plan))
+    :toggle(id, run, plan) => List.filled_by(run, i => Move.toggle_plan((id + i) % 40, plan))
+    :offer_rest => [:offer_undecided]
+    :take_back => [:withdraw_offers]
+  }
+}
+
+// There are more rounds than weeks, so that a last week can be refused, and moves tried after it.
+test "a summer agrees with a plain model, and can be saved and read back in any week" (
+  seed: u8,
+  rounds: [Chores; 14],
+) {
+  set_time_limit(180s)
+  var village = Village(seed)
+  var model = Model {
+    fish: village.summer.brood.map(it => PlainFish {
+      name: it.name,
+      genes: it.genes,
+      length: it.length,
+    }),
+  }
+
+  for chores in rounds {
+    for move in chores.flat_map(moves_for) + [Move.feed(:flakes), Move.end_week] {
+      play_both(edit village, edit model, move)
+    }
+
+    expect json.decode<Village>(json.encode(village)) == village
+  }
+}
