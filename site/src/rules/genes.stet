@@ -90,6 +90,8 @@ pub fn Genes.wild(edit rng: Rng) -> Genes {
 
 pub fn Genes.cross(mother: Genes, father: Genes, edit rng: Rng, edit color_rng: Rng) -> Genes {
   claim (result.pace - (mother.pace + father.pace) / 2).abs() <= pace_drift
+  claim (result.tail - (mother.tail + father.tail) / 2).abs() <= 20
+  claim (result.vigor - (mother.vigor + father.vigor) / 2).abs() <= 1
 
   Genes {
     pattern: Pattern.cross(mother.pattern, father.pattern, edit color_rng),

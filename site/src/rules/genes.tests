@@ -34,6 +34,13 @@ test "most of a fish's blotches are its parents'" {
   young = List.filled_by(100, _ => Genes.cross(mother, father, edit rng, edit color_rng))
   inherited = young.sum(genes => genes.pattern.blotches.count(blotch => known.has(blotch)))
   expect 230 < inherited < 310
+
+  // Each parent gives a third of the 400.
+  for parent in [mother, father] {
+    passed_on =
+      young.sum(genes => genes.pattern.blotches.count(it => parent.pattern.blotches.has(it)))
+    expect 100 < passed_on < 167
+  }
 }
 
 // Genes for a fish that will be all red, or else all white.
