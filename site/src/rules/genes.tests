@@ -50,3 +50,20 @@ pub fn made_plain(genes: Genes, color: Shade) -> Genes {
     pattern: Pattern { ..genes.pattern, spread: if color == :red { 100 } else { -100 } },
   }
 }
+
+// The first of the ways that pigment can lie which suits a test, on a fish with this pace.
+pub fn with_pigment(genes: Genes, pace: Pace, suits: fn(Genes) -> Bool) -> Genes {
+  for seed in 0..2000 {
+    tried = Genes { ..genes, pace, pigment_seed: u16(seed) }
+    if suits(tried) { return tried }
+  }
+
+  panic("no pigment suits")
+}
+
+// A red fish that loses over 1% of its skin's bronze every week, so that no two weeks read the same.
+pub fn ever_changing(genes: Genes) -> Genes {
+  with_pigment(made_plain(genes, :red), 100, it => {
+    every week in 1..11 { bronze_patches(it, week) > bronze_patches(it, week + 1) + 3 }
+  })
+}

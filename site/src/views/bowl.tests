@@ -3,6 +3,7 @@ import ../keeper { open_game, pass_week, shade_on }
 import ../rules/genes { made_plain }
 import ../rules/look { Shade }
 import ../rules/summer { Summer, even_summer, play_week, with_fish }
+import ./portrait { describe }
 
 with test_tabs
 
@@ -76,4 +77,22 @@ test "the bowl empties when another tab ends the week" {
   second.set_frame_rate(2)
   pass_week(second)
   expect first.count(css(".bowl")) == 0
+}
+
+test "the bowl tells of a fish that's half turned just as it is this week" {
+  set_time_limit(120s)
+  color = each(Shade.red, Shade.white)
+  var summer = with_plain_fish(color)
+  for _ in 1..4 { play_week(edit summer, []) }
+  [before, today, after] =
+    [3, 4, 5].map(week => describe(summer.brood[7].look(week))) else panic("there are three")
+  expect today != before and today != after
+
+  tab = open_game(summer)
+  tab.click("Fry 7")
+  expect tab.texts(css(".coloring")) == [today] and tab.name_of(css(".bowl")) == today
+  expect tab.has_text(role(:dialog), "Only {color.name} so far.")
+  tab.click("Put it back")
+  pass_week(tab)
+  expect tab.name_of(css(".roster .portrait")) == today
 }

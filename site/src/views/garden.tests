@@ -1,6 +1,6 @@
 import test_tabs { BrowserTab, css, open_tab, role, wait }
 import ../keeper { open_game, pass_week }
-import ../rules/genes { made_plain }
+import ../rules/genes { made_plain, with_pigment }
 import ../rules/look { Shade }
 import ../rules/summer { Summer, even_summer, play_week, with_fish }
 
@@ -69,11 +69,8 @@ fn hiding(few: Shade, most: Shade) -> Summer {
   var summer = even_summer()
   for id in 0..40 {
     summer = with_fish(summer, id, fish => {
-      fish.genes = made_plain(fish.genes, if id % 3 == 0 { few } else { most })
-      fish.genes.pace = 100
-      while fish.look(2).count(:bronze) < 300 {
-        fish.genes.pigment_seed = fish.genes.pigment_seed +% 1
-      }
+      plain = made_plain(fish.genes, if id % 3 == 0 { few } else { most })
+      fish.genes = with_pigment(plain, 100, it => it.skin(2).all(shade => shade == :bronze))
     })
   }
 

@@ -1,7 +1,7 @@
-import test_tabs { BrowserTab, css, wait }
+import test_tabs { BrowserTab, TestColor, css, wait }
 import ../keeper { open_game, pass_week }
 import ../rules/fish { Plan }
-import ../rules/genes { Genes, made_plain }
+import ../rules/genes { Genes, made_plain, some_genes, with_pigment }
 import ../rules/look { Shade }
 import ../rules/reckoning { scored_summer }
 import ../rules/summer { Summer, even_summer, ids, play_week, with_fish }
@@ -120,4 +120,40 @@ test "the red fish that was let go swims, full grown, in Old Bram's pond" {
   (x, y) = find_red(tab)
   tab.point_at(css(".pond"), x, y)
   expect tab.texts(css(".noticed .name")) == ["Fry 20"]
+}
+
+// The pixels at 1,100 points in the open water, once every fish has been given these genes.
+fn pixels_with(take summer: Summer, genes: Genes) -> List<TestColor> {
+  for id in 0..40 { summer = with_fish(summer, id, fish => fish.genes = genes) }
+  tab = open_game(summer)
+  wait(1s)
+  pixels = List.filled_by(
+    1100,
+    i => tab.color_at(css(".pond"), F64(160 + i % 50 * 11), F64(100 + i / 50 * 11)),
+  )
+  tab.close()
+  pixels
+}
+
+fn differing_pixels(summer: Summer, one: Genes, other: Genes) -> Int {
+  (first, second) = (pixels_with(summer, one), pixels_with(summer, other))
+  ids(0, first.size).count(i => first[i] != second[i])
+}
+
+test "the pond shows a color in the very week that it's uncovered, and not a week sooner" {
+  set_time_limit(180s)
+  red = with_pigment(made_plain(some_genes(1), :red), 180, it => {
+    not it.skin(1).has(:red) and it.skin(2).count(shade => shade == :red) > 40
+  })
+
+  var summer = even_summer()
+  expect differing_pixels(summer, red, made_plain(red, :white)) == 0
+  play_week(edit summer, [])
+  expect differing_pixels(summer, red, made_plain(red, :white)) > 10
+}
+
+test "at summer's end the slowest fish swims as clear of bronze as the quickest" {
+  set_time_limit(180s)
+  slow = with_pigment(some_genes(1), 100, it => it.skin(10).count(shade => shade == :bronze) > 50)
+  expect differing_pixels(scored_summer(0), slow, Genes { ..slow, pace: 180 }) == 0
 }

@@ -1,7 +1,9 @@
 import test_tabs { css, role, wait }
 import ../keeper { open_game, shade_on }
+import ../rules/genes { ever_changing }
 import ../rules/reckoning { scored_summer }
 import ../rules/summer { ids, with_fish }
+import ./portrait { describe }
 
 with test_tabs
 
@@ -69,4 +71,27 @@ test "nothing got away from a keeper who has the best six" {
   set_time_limit(120s)
   tab = open_game(scored_summer(0))
   expect tab.is_visible("You saw through the bronze") and tab.count(css(".got-away")) == 0
+}
+
+test "each portrait on the tour, and each stop of the slider, is of the right week" {
+  set_time_limit(180s)
+  var summer = scored_summer(25)
+  for id in [4, 6] {
+    summer = with_fish(summer, id, fish => fish.genes = ever_changing(fish.genes))
+  }
+
+  (kept, given) = (summer.brood[4], summer.brood[6])
+  tab = open_game(summer)
+  (then, now) =
+    (css(".grown li:first-child .then canvas"), css(".grown li:first-child .now canvas"))
+  expect tab.name_of(then) == describe(kept.look(1)) and tab.name_of(now) == "100% red"
+  expect tab.name_of(css("[aria-label='Breed Fry 4'] canvas")) == "100% red"
+
+  tab.click("Mrs. Akane (8)")
+  expect tab.name_of(then) == describe(given.look(10)) and tab.name_of(now) == "100% red"
+  tab.click(css(".grown li:first-child button"))
+  for week in 1..=11 {
+    tab.type("Week", "{week}")
+    expect tab.name_of(css(".bowl")) == describe(given.look(week))
+  }
 }
