@@ -61,7 +61,8 @@ pub fn with_pigment(genes: Genes, pace: Pace, suits: fn(Genes) -> Bool) -> Genes
   panic("no pigment suits")
 }
 
-// A red fish that loses over 1% of its skin's bronze every week, so that no two weeks read the same.
+// A red fish that loses over 1% of its skin's bronze every week, so that no two weeks read the
+// same.
 pub fn ever_changing(genes: Genes) -> Genes {
   with_pigment(made_plain(genes, :red), 100, it => {
     every week in 1..11 { bronze_patches(it, week) > bronze_patches(it, week + 1) + 3 }

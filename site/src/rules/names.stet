@@ -25,8 +25,15 @@ pub fn draw_names(count: Size, seed: u64) -> List<Text> {
   claim are_in_order(result)
 
   prove is_alphabetical
+  draw_from(all_names, count, seed)
+}
+
+fn draw_from(pool: [Text], count: Size, seed: u64) -> List<Text> {
+  proved require are_in_order(pool)
+  claim are_in_order(result) and result.size == min(count, pool.size)
+
   var rng = random.new(seed)
-  drawn = rng.sample(all_names, count)
+  drawn = rng.sample(pool, count)
   prove every later, name in drawn {
     every earlier in 0..later { drawn[earlier] != name }
   }

@@ -18,11 +18,10 @@ pub proof fn fry_tell_nothing_hidden(
   patterns: (Pattern, Pattern),
   colors: u64,
 ) {
+  spec other_mother = mother.repainted(patterns.0)
+  spec other_father = father.repainted(patterns.1)
   claim if Summer.hatch(mother, father, seeds) returns one {
-    if Summer.hatch(mother.repainted(patterns.0), father.repainted(patterns.1), Seeds {
-      ..seeds,
-      colors,
-    }) returns other {
+    if Summer.hatch(other_mother, other_father, Seeds { ..seeds, colors }) returns other {
       are_repaintings(one.brood, other.brood)
     }
   }
