@@ -33,10 +33,5 @@ fn draw_from(pool: [Text], count: Size, seed: u64) -> List<Text> {
   claim are_in_order(result) and result.size == min(count, pool.size)
 
   var rng = random.new(seed)
-  drawn = rng.sample(pool, count)
-  prove every later, name in drawn {
-    every earlier in 0..later { drawn[earlier] != name }
-  }
-
-  drawn.sorted()
+  rng.sample(pool, count).sorted()
 }

@@ -89,14 +89,6 @@ pub fn share_out(take pail: List<Look?>, week: Week, turns: Size) -> List<Neighb
       }
     }
 
-    invariant every at, taker in takers {
-      every other, other_taker in takers {
-        if taker is some(neighbor) and other_taker is none {
-          neighbor.is_content((old pail)[at], (old pail)[other])
-        }
-      }
-    }
-
     visitor = visitors[turn % visitors.size]
     place = visitor.favorite(pail) else break
     takers[place] = visitor

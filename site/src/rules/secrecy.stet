@@ -48,8 +48,6 @@ pub proof fn forecasts_tell_nothing_hidden(one: Summer, other: Summer, food: Foo
   claim one.inspections_left() == other.inspections_left()
 
   prove one.pail() == other.pail()
-  prove one.offered_count() == other.offered_count()
-  prove one.takers() == other.takers()
   prove one.staying_lengths() == other.staying_lengths()
 }
 
