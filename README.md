@@ -24,31 +24,70 @@ It's written in Stet, whose pages are experimental. It has been tried only in Ch
 
 ## The rules that it keeps
 
-**Every fish hatched is in exactly one pond.** A fish records its own pond, so it can't be in two or
-in none. It's proved that a pond's list has just the fish that name it, that a brood always has
-forty different fish, and that feeding, inspecting, marking and ending a week never add, lose or
-swap one. Only a fish that you offered ever leaves during a summer, and exactly six are left at its
-end. Hatching the next brood is proved to keep all the earlier ones, with your six moved to the
-millpond. Start over erases the whole village, and is proved to wait for a yes. That the page lists
-each fish once is only tested.
+The proofs are about the game's rules, and stop short of what the page draws. That's only tested, by
+reading its text and pixels back in Chromium.
 
-**A patch already uncovered always agrees with the adult pattern.** It's proved, for every fish and
-week, that a patch which isn't bronze has the same color in each later week and in the adult, that
-no adult has bronze left, and that no move in a summer changes a fish's genes. Painting those
-patches, and giving each canvas the right week, are only tested, by reading pixels back.
+### Every fish hatched is in exactly one pond
 
-**Neighbors choose by what is visible that day.** Their code is given only a `Look`, which has the
-shades that show, a length and a tail. It's proved that repainting a fish under its bronze leaves
-its look the same, that two summers which look alike get the same choices, and that ending a week
-moves fish by those choices alone. Each neighbor's taste, and whose turn it is, are only tested.
+A fish records its own pond, so it can't be in two or in none.
 
-It's also proved that crossing two fish gives a pace within 25 of their average, that a pond over
-100% full has a lower growth rate, and that a score is from 0 to 100. Most of the proofs are about
-calls that return, and don't rule out a panic.
+- **Proved:** A pond's list has just the fish that name it, and the final ranking has each fish
+  once. Every brood, of this summer or an earlier one, has forty fish with different names. No move
+  loses or swaps one, and hatching the next brood moves your six to the millpond. Only a fish that
+  you offered leaves during a summer, and exactly six are left at its end. Only three things write
+  the saved game: a move, opening the page, and Start over, which waits for a yes.
+- **Only tested:** That the page lists each fish once, and that opening it keeps a saved game and
+  saves a new one. Two tabs are tested taking turns. A browser has no lock on its storage, so if
+  both save within a few milliseconds, one of those saves may be lost.
 
-Only tested: that a brood comes from the parents you chose, the limits on food and on the bowl, the
-figures for crowding and growth, naming a pattern, the final ranking, swimming, saving, two tabs at
-once, and fitting a phone. The scenery has only been looked at.
+### A patch already uncovered always agrees with the adult pattern
+
+- **Proved:** For every fish and week, a patch that isn't bronze has the same color in each later
+  week and in the adult. No adult has bronze left, and no move changes a fish's genes. A sketch has
+  the colors of the week that it was made in, which is never a week to come.
+- **Only tested:** That each patch of the body, each side fin and each stripe of the tail is painted
+  in its own shade, and that the pond, the bowl and the portraits show the right week. The fins are
+  read from the notebook's sketches, which are drawn by the same code as the pond's fish.
+
+### Neighbors choose by what is visible that day
+
+Their code is given only a `Look`, which has the shades that show, a length and a tail.
+
+- **Proved:** Two summers that look alike get the same choices, and ending a week moves fish by
+  those choices alone. A fish goes only to one of that week's callers, who likes it at least as well
+  as any that's left on offer.
+- **Proved:** Nothing that shows gives the hidden colors away. Hatch a brood with other patterns,
+  and each fry has the same name, length, tail, vigor, pace and bronze. Repaint the fish under their
+  bronze, and their looks and the forecast stay the same, as does all that comes of feeding,
+  inspecting, marking or ending the week.
+- **Only tested:** The proof about hatching varies the seed that patterns are drawn from, and holds
+  still the seed for everything else. That those two are unrelated is tested on 8,000 fry. Also only
+  tested are each neighbor's taste, whose turn it is, ties, and that the page reads and looks the
+  same whichever colors are hidden.
+
+### A saved game can always be played on
+
+- **Checked whenever a saved game is read, and proved of every move:** It has the forty fish of each
+  brood, and one meal for each week that's over. It's within the limits on tins, sketches and gifts.
+  Each fish is from 43 to 59 mm long, plus at most 15 for each week gone by. One that has left went
+  in an earlier week, to a neighbor who called then. A later brood's parents are two of last
+  summer's six.
+- **Proved:** In any game that passes that check, no move panics, nor does working out the crowding,
+  and there's always a way to end the week.
+- **Not checked:** A save isn't replayed, so one that was edited within those limits is believed.
+- **Only tested:** That a game reads back as it was saved, and that judging and drawing don't panic.
+
+### The rest
+
+It's proved just when feeding, inspecting, marking and breeding are refused, and what each changes.
+A brood is hatched from the two fish that you chose, and crossing two gives a pace within 25 of
+their average, a tail within 20 and a vigor within 1. No fish shrinks, a pond over 100% full has a
+lower growth rate, a score is from 0 to 100, and the ranking runs from the highest score down.
+
+Only tested: that each button makes the right move, the figures for crowding and growth, how a
+pattern is inherited and named, the verdict's totals, swimming, and fitting a phone. Generated
+summers are compared, move by move, with a plain model that has its own figures, tastes and turns.
+The scenery has only been looked at.
 
 ## What the brief left open
 
@@ -65,6 +104,7 @@ once, and fitting a phone. The scenery has only been looked at.
 ## The code
 
 - `site/src/rules/` is the game and its claims, with no vars or views. Start at `summer.stet`.
+  The proofs about hidden colors are in `secrecy.stet`, and the plain model is `model.tests`.
 - `site/src/scene/` moves and paints the fish, the ponds and the bowl. It's never given a fish's genes.
 - `site/src/views/` has the screens, and `site/src/game.stet` has the saved state.
 
