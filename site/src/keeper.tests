@@ -22,6 +22,11 @@ pub fn open_saved(text: Str) -> BrowserTab {
   tab
 }
 
+// Another tab saves this summer, while this one is frozen and doesn't hear of it.
+pub fn save_unheard(tab: BrowserTab, summer: Summer) {
+  tab.store(:local, "comets", json.encode(village_in(summer)), is_heard: false)
+}
+
 pub fn saved_summer(tab: BrowserTab) -> Summer {
   json.decode<Village>(tab.stored(:local, "comets") else panic("nothing is saved")).summer
 }

@@ -1,5 +1,5 @@
 import test_tabs { BrowserTab, css, open_tab, role, wait }
-import ../keeper { open_game, pass_week }
+import ../keeper { open_game, pass_week, save_unheard, saved_summer }
 import ../rules/genes { made_plain, with_pigment }
 import ../rules/look { Shade }
 import ../rules/summer { Summer, even_summer, play_week, with_fish }
@@ -62,6 +62,27 @@ test "two tabs share one pond" {
   expect second.is_disabled("Feed duckweed")
   first.click("End the week")
   expect first.is_visible("You have 34 left.") and second.is_visible("You have 34 left.")
+}
+
+test "a tab that has fallen behind gives away no fish that it didn't show on offer" {
+  set_time_limit(120s)
+  var summer = even_summer()
+  summer.feed(:flakes)
+  tab = open_game(summer)
+
+  summer.end_week()
+  summer.feed(:flakes)
+  summer.change_plans(:undecided, :offer)
+  save_unheard(tab, summer)
+  expect tab.is_visible("0 on offer. They'll take up to 6 this week.")
+  tab.click("End the week")
+  expect saved_summer(tab).home_count() == 40
+
+  // It says why, catches up, and can be played on.
+  expect tab.is_visible("The game had moved on in another tab. Here it is as it stands.")
+  expect tab.is_visible("40 on offer. They'll pick the 6 they like best.")
+  tab.click("End the week")
+  expect tab.is_visible("Week 3 of 10") and tab.is_visible("You have 34 left.")
 }
 
 // No fish shows a color before week 3. Every third one hides `few`, and the others hide `most`.
