@@ -42,5 +42,6 @@ pub fn spawn(mother: FishId, father: FishId) { play(:spawn(mother, father, new_s
 pub fn start_over() { @saved.set(Village(new_seed())) }
 
 pub fn play(move: Move) {
-  @saved.change(it => it.play(move)) catch refusal { toasts.show(refusal.message) }
+  seen = @summer
+  @saved.change(it => it.play(move, seen)) catch refusal { toasts.show(refusal.message) }
 }

@@ -120,11 +120,12 @@ fn Model.grow(edit self, food: Food) {
 }
 
 fn play_both(edit village: Village, edit model: Model, move: Move) {
+  seen = copy village.summer
   if model.allows(move) {
     model.play(move)
-    expect village.play(move) succeeds
+    expect village.play(move, seen) succeeds
   } else {
-    expect village.play(move) fails _
+    expect village.play(move, seen) fails _
   }
 
   expect (village.summer.week, village.summer.meal()) == (model.week, model.meal)

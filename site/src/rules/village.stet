@@ -63,8 +63,12 @@ pub fn Village.new(seed: Int) -> Village {
 
 pub fn Village.year(self) -> Int { @earlier_broods.size + 1 }
 
-pub fn Village.play(edit self, move: Move) {
+// `seen` is the summer that the keeper was looking at, which another tab may since have changed.
+pub fn Village.play(edit self, move: Move, seen: Summer) {
   claim never panics
+
+  // No move lands on a week, a brood or an offer that the keeper hadn't seen.
+  claim if old @summer != seen { fails and identical(self, old self) }
 
   match move {
     :feed(food) => @summer.feed(food)
