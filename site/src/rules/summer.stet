@@ -28,6 +28,7 @@ pub table Refusal | message: Str {
   too_many_kept   | "Only six can stay for the winter."
   too_young       | "They're too young to spawn."
   no_mate         | "It takes two."
+  out_of_date     | "The game had moved on in another tab. Here it is as it stands."
 }
 
 // These claims are proved of every move, and a saved game that breaks one isn't believed.

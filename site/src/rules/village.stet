@@ -70,6 +70,7 @@ pub fn Village.play(edit self, move: Move, seen: Summer) {
   // No move lands on a week, a brood or an offer that the keeper hadn't seen.
   claim if old @summer != seen { fails and identical(self, old self) }
 
+  if @summer != seen { fail Refusal.out_of_date }
   match move {
     :feed(food) => @summer.feed(food)
     :inspect(id) => @summer.inspect(id)
