@@ -52,3 +52,13 @@ test "a click goes to the fish that's named, even if another has swum closer" {
   expect water.swimmer_at(Point(15.0, 0.0), favored: 0) == 0
   expect water.swimmer_at(Point(55.0, 0.0), favored: 0) == 1
 }
+
+test "a darting fish that's pointed at by its tail is still the one that a click finds" {
+  var water = stocked(1, 50.0)
+  water.swimmers[0].speed = 110.0
+  pose = water.swimmers[0].pose
+  tail = pose.center.moved(pose.heading, -35.0)
+  expect water.swimmer_at(tail) == 0
+  run(edit water, 1, held: 0)
+  expect water.swimmer_at(tail, favored: 0) == 0
+}
