@@ -62,3 +62,19 @@ test "a darting fish that's pointed at by its tail is still the one that a click
   run(edit water, 1, held: 0)
   expect water.swimmer_at(tail, favored: 0) == 0
 }
+
+test "wherever a fish is pointed at, and however long the wait, a click there finds that fish" (
+  id: u8,
+  angle: u8,
+  distance: u8,
+  is_feeding: Bool,
+  wait: u8,
+) {
+  var water = stocked(12, 50.0)
+  if is_feeding { water.scatter_food() }
+  run(edit water, 1)
+  point = water.swimmers[id % 12].pose.center.moved(F64(angle), F64(distance % 44))
+  named = water.swimmer_at(point)
+  run(edit water, wait % 4, held: named)
+  expect named is not none and water.swimmer_at(point, favored: named) == named
+}

@@ -44,6 +44,27 @@ test "pointing at the one red fish finds its card, and a click lifts it into the
   expect tab.texts(css("dialog h2")) == ["Fry 4"]
 }
 
+test "in a crowd, a click marks the fish that's named, even if its card has the focus" {
+  set_time_limit(180s)
+  has_focus = each(false, true)
+  tab = open_game(even_summer())
+  tab.click("Offer")
+  var clicks = 0
+  for i in 0..12 {
+    tab.point_at(css(".pond"), F64(300 + i % 4 * 90), F64(150 + i / 4 * 70))
+    [name] = tab.texts(css(".noticed .name")) else continue
+    if has_focus { tab.focus(name) }
+    wait(2s)
+    tab.pointer_down()
+    tab.pointer_up()
+    expect tab.texts(css(".plan-offer .name")) == [name]
+    tab.click("Take offers back")
+    clicks += 1
+  }
+
+  expect clicks >= 5
+}
+
 // A mark is beside the head, within this many pixels of the red on the body.
 const mark_reach = 80
 
