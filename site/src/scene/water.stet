@@ -65,12 +65,17 @@ pub fn Water.swimmer_at(self, point: Point, favored: Int? = none) -> Int? {
   in_reach.min_by(it => (it.id != favored, noise.whole(it.pose.center.distance_to(point))))?.id
 }
 
-// The fish that's `held` hangs in the water, so that it's easy to click.
+// The fish that's `held` hangs in the water, so that it stays in reach of a click.
 pub fn Water.advance(edit self, seconds: F64, held: Int?) {
   @time += seconds
   for i in 0..@swimmers.size {
     (turn, speed) = @urge(@swimmers[i])
-    @swimmers[i].swim(turn, if @swimmers[i].id == held { 0.0 } else { speed }, seconds)
+    if @swimmers[i].id == held {
+      @swimmers[i].hang(turn, seconds)
+    } else {
+      @swimmers[i].swim(turn, speed, seconds)
+    }
+
     @swimmers[i].pose.center = @basin.confine(@swimmers[i].pose.center, shallows)
     @nibble(@swimmers[i].mouth())
   }
@@ -128,4 +133,9 @@ fn Swimmer.swim(edit self, turn: F64, speed: F64, seconds: F64) {
   @pose.heading += @pose.bend * min(3.0, 0.07 * @speed) * seconds
   @pose.stroke += (2.5 + 7.0 * @speed / @pose.size) * seconds
   @pose.center = @pose.center.moved(@pose.heading, @speed * seconds)
+}
+
+fn Swimmer.hang(edit self, turn: F64, seconds: F64) {
+  @speed = 0.0
+  @swim(turn, 0.0, seconds)
 }

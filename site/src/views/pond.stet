@@ -15,6 +15,9 @@ pub view PondCanvas(
 ) {
   var stage = Stage(setting)
 
+  // A click can't go by `noticed`, which a card clears as the press takes its focus away.
+  var pointed_at: Int? = none
+
   task scatter_food {
     restart on meal
 
@@ -39,9 +42,14 @@ pub view PondCanvas(
     )
   }
 
+  fn point_at(id: Int?) {
+    @pointed_at = id
+    @noticed = id
+  }
+
   fn pick(point: Point) {
     @stage.water.splash(point)
-    on.pick(@stage.water.swimmer_at(point, favored: @noticed) else return)
+    on.pick(@stage.water.swimmer_at(point, favored: @pointed_at) else return)
   }
 
   // The cards below the pond do all of this from the keyboard.
@@ -49,8 +57,8 @@ pub view PondCanvas(
     class="waterside"
     class.over-fish={@noticed is not none}
     role="presentation"
-    on.pointermove={@noticed = @stage.water.swimmer_at(point_of(event))}
-    on.pointerleave={@noticed = none}
+    on.pointermove={point_at(@stage.water.swimmer_at(point_of(event)))}
+    on.pointerleave={point_at(none)}
     on.click={pick(point_of(event))}
   >
     <canvas
