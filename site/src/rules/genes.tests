@@ -43,6 +43,13 @@ test "most of a fish's blotches are its parents'" {
   }
 }
 
+test "the young of a vigor of 9 and one of 10 take after both" {
+  var rng = random.new(7), color_rng = random.new(8)
+  (mother, father) = (Genes { ..some_genes(1), vigor: 9 }, Genes { ..some_genes(2), vigor: 10 })
+  young = List.filled_by(1000, _ => Genes.cross(mother, father, edit rng, edit color_rng))
+  expect 9400 < young.sum(genes => genes.vigor) < 9600
+}
+
 // Genes for a fish that will be all red, or else all white.
 pub fn made_plain(genes: Genes, color: Shade) -> Genes {
   Genes {
