@@ -88,10 +88,19 @@ pub fn Genes.wild(edit rng: Rng) -> Genes {
   }
 }
 
+pub spec fn Genes.takes_after(self, mother: Genes, father: Genes) -> Bool {
+  is_near_average(@pace, mother.pace, father.pace, 25)
+    and is_near_average(@tail, mother.tail, father.tail, 20)
+    and is_near_average(@vigor, mother.vigor, father.vigor, 1)
+}
+
+// Both sides are doubled, so that nothing is rounded.
+spec fn is_near_average(young: Int, mother: Int, father: Int, within: Int) -> Bool {
+  (2 * young - mother - father).abs() <= 2 * within
+}
+
 pub fn Genes.cross(mother: Genes, father: Genes, edit rng: Rng, edit color_rng: Rng) -> Genes {
-  claim (result.pace - (mother.pace + father.pace) / 2).abs() <= pace_drift
-  claim (result.tail - (mother.tail + father.tail) / 2).abs() <= 20
-  claim (result.vigor - (mother.vigor + father.vigor) / 2).abs() <= 1
+  claim result.takes_after(mother, father)
 
   Genes {
     pattern: Pattern.cross(mother.pattern, father.pattern, edit color_rng),

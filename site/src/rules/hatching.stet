@@ -15,6 +15,7 @@ pub fn Seeds.new(seed: Int) -> Seeds {
 pub fn hatchling(id: Int, name: Str, mother: Genes, father: Genes, seeds: Seeds) -> Fish {
   claim result == Fish { id, name, genes: result.genes, length: result.length }
   claim result.is_possible_in(1)
+  claim result.genes.takes_after(mother, father)
 
   var rng = random.stream(seeds.looks, id), color_rng = random.stream(seeds.colors, id)
   genes = Genes.cross(mother, father, edit rng, edit color_rng)
