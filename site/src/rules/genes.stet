@@ -111,6 +111,7 @@ pub fn Genes.cross(mother: Genes, father: Genes, edit rng: Rng, edit color_rng: 
   }
 }
 
+// The average may end in a half, so both ends of the range are rounded toward it.
 fn blend(mother: Int, father: Int, drift: Int, edit rng: Rng) -> Int {
-  (mother + father) / 2 + rng.between(-drift, drift)
+  rng.between((mother + father + 1) / 2 - drift, (mother + father) / 2 + drift)
 }
