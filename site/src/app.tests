@@ -1,4 +1,4 @@
-import test_tabs { css, open_blank_tab, open_tab, role }
+import test_tabs { css, open_blank_tab, open_tab, role, wait }
 import ./keeper { open_game, open_saved, pass_week, saved_summer }
 import ./rules/reckoning { scored_summer }
 import ./rules/summer { even_summer }
@@ -82,6 +82,15 @@ test "a saved game with no meals, or with giant fish, gives way to one that can 
   tab = open_saved(each(unfed, giants))
   pass_week(tab)
   expect tab.is_visible("Week 2 of 10")
+}
+
+const lost_game = "Your saved game couldn't be read. It has been set aside, and this is a new one."
+
+test "a keeper whose saved game can't be read is told so, even after looking away" {
+  set_time_limit(120s)
+  tab = open_saved(edited_save(it => it.summer.meals.clear()))
+  wait(10s)
+  expect tab.is_visible(lost_game)
 }
 
 test "the guide shows what each pattern is worth" {
