@@ -93,6 +93,23 @@ test "a keeper whose saved game can't be read is told so, even after looking awa
   expect tab.is_visible(lost_game)
 }
 
+test "whatever was saved, the page says that it's lost just when it has been replaced" {
+  set_time_limit(180s)
+  sound = edited_save(_ => {})
+  (cut_short, from_another_version) = (sound.first_bytes(900), sound.replace("flakes", "peas"))
+  texts: List<Text?> = [none, sound, "", "null", cut_short, from_another_version]
+  text = texts[each(0..texts.size)]
+  tab = open_blank_tab()
+  tab.set_frame_rate(2)
+  tab.store(:local, "comets", text)
+  tab.visit("/")
+
+  was_replaced = text is not none and tab.stored(:local, "comets") != text
+  expect was_replaced == (text is not none and text != sound)
+  expect tab.is_visible(lost_game) == was_replaced
+  if was_replaced { expect tab.stored(:local, "comets.unread") == text }
+}
+
 test "the guide shows what each pattern is worth" {
   set_time_limit(120s)
   tab = open_game(even_summer())
