@@ -16,9 +16,12 @@ task save_first_village { save_if_new() }
 
 pub fn save_if_new() {
   if @saved.found is not none { return }
+  if not @saved.is_unreadable { return @saved.set(@first_village) }
 
   // A slot won't save its own default over text that it can't read, so that takes another village.
-  @saved.set(if @saved.is_unreadable { Village(new_seed()) } else { @first_village })
+  @saved.set(Village(new_seed()))
+  notice = "Your saved game couldn't be read. It has been set aside, and this is a new one."
+  toasts.show(notice, kind: :warning, duration: 0s)
 }
 
 fn new_seed() -> Int { Random.below(1_000_000_000) }
