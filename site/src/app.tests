@@ -57,6 +57,16 @@ test "starting over asks first" {
   expect tab.is_visible("Week 1 of 10") and not tab.is_visible("Fry 0")
 }
 
+test "the first pick after starting over lifts a fish into the bowl" {
+  set_time_limit(120s)
+  tab = open_game(even_summer())
+  tab.click("Offer")
+  tab.click("Start over")
+  tab.click("Empty the ponds")
+  tab.click(css(".roster li:first-child button"))
+  expect saved_summer(tab).offered_count() == 0 and tab.count(css(".bowl")) == 1
+}
+
 test "a saved game that has one fish twice isn't believed" {
   set_time_limit(120s)
   tab = open_game(even_summer())
