@@ -1,7 +1,7 @@
 import test_tabs { css, open_blank_tab, open_tab, role, wait }
 import ./keeper { open_game, open_saved, pass_week, saved_summer }
 import ./rules/reckoning { scored_summer }
-import ./rules/summer { even_summer }
+import ./rules/summer { even_summer, ids, play_week }
 import ./rules/village { edited_save }
 
 with test_tabs
@@ -65,6 +65,24 @@ test "the first pick after starting over lifts a fish into the bowl" {
   tab.click("Empty the ponds")
   tab.click(css(".roster li:first-child button"))
   expect saved_summer(tab).offered_count() == 0 and tab.count(css(".bowl")) == 1
+}
+
+test "however a new brood comes, the page is just as a reload would leave it" {
+  set_time_limit(180s)
+  var summer = even_summer()
+  for _ in 1..10 { play_week(edit summer, ids(6, 40)) }
+  tab = open_game(summer)
+  last_steps = ["Fry 2", "Keep it", "Offer", "Feed flakes", "End the summer", "Old Bram (9)"]
+  ways: List<List<Text>> = [
+    ["Breed Fry 0", "Breed Fry 1", "Hatch forty more"],
+    ["Start over", "Empty the ponds"],
+  ]
+  for step in last_steps { tab.click(step) }
+  for step in ways[each(0..ways.size)] { tab.click(step) }
+
+  screen = tab.screen()
+  tab.reload()
+  expect tab.is_visible("Week 1 of 10") and tab.screen() == screen
 }
 
 test "a saved game that has one fish twice isn't believed" {
