@@ -45,6 +45,8 @@ view Year() {
   live this_year = game.village.year()
   var is_reading = false
 
+  task reset_tools { tools.reset() }
+
   // On a phone, the buttons that move time on are at the bottom, and the news is at the top.
   task return_to_top {
     restart on @shown, game.summer.week

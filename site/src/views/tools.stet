@@ -11,6 +11,8 @@ pub table Tool | label: Str | keys: Str | hint: Str {
 pub var in_hand = Tool.inspect
 var listener = shortcuts.Listener()
 
+pub fn reset() { @in_hand = :inspect }
+
 pub fn hear(event: KeyEvent) {
   commands =
     Tool.all.map(tool => shortcuts.Command { id: tool, label: tool.label, keys: tool.keys })
