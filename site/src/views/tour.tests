@@ -67,6 +67,17 @@ test "a fish that left late is shown with the colors that it had by then" {
   expect shade_on(tab, css(".grown li:first-child .then canvas"), 0.36, 0.5) == :white
 }
 
+test "the keyboard can find a card's fish in the pond" {
+  set_time_limit(120s)
+  tab = open_game(scored_summer(25))
+  tab.focus(css(".grown li:first-child button"))
+  expect tab.texts(css(".noticed .name")) == ["Fry 4"]
+  tab.press("tab")
+  expect tab.texts(css(".noticed .name")) == ["Fry 3"]
+  tab.focus("Guide")
+  expect tab.count(css(".noticed")) == 0
+}
+
 test "nothing got away from a keeper who has the best six" {
   set_time_limit(120s)
   tab = open_game(scored_summer(0))
