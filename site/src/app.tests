@@ -148,6 +148,20 @@ test "the guide shows what each pattern is worth" {
   expect tab.count(role(:dialog)) == 0
 }
 
+test "on both screens, giving a card the focus rings the same fish as pointing at it" {
+  set_time_limit(120s)
+  tab = open_game(each(even_summer(), scored_summer(25)))
+  for place in 1..=6 {
+    card = css("main li:nth-child({place}) button")
+    tab.hover(card)
+    ringed = tab.texts(css(".noticed .name"))
+    tab.hover(css("h1"))
+    expect ringed.size == 1 and tab.count(css(".noticed")) == 0
+    tab.focus(card)
+    expect tab.texts(css(".noticed .name")) == ringed
+  }
+}
+
 test "both screens fit a phone" {
   set_time_limit(120s)
   tab = open_game(each(even_summer(), scored_summer(25)))
