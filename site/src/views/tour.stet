@@ -81,6 +81,8 @@ pub view Tour(brood: List<Fish>, children: view()) {
               class.noticed={@noticed == entry.id}
               on.pointerenter={@noticed = entry.id}
               on.pointerleave={@noticed = none}
+              on.focusin={@noticed = entry.id}
+              on.focusout={if @noticed == entry.id { @noticed = none }}
             >
               <ThenAndNow entry={entry} on.pick={@in_bowl = entry.id}/>
             </li>
