@@ -45,6 +45,7 @@ pub type Summer {
   claim every food in Food.all { @meals.count(meal => meal == food) <= food.tins }
   // No move, even one that's added later, swaps a fish, changes its genes or turns time back.
   claim every method { are_same_fish(@brood, old @brood) and @week >= old @week }
+  claim every method { moves_only_offers(@brood, old @brood) }
 
 pub Summer is Json
 
@@ -71,6 +72,13 @@ fn gifts_in(brood: [Fish], week: Week) -> Int { brood.count(fish => fish.given_i
 pub spec fn are_same_fish(now: [Fish], before: [Fish]) -> Bool {
   now.size == before.size and every id, fish in now {
     fish.id == before[id].id and fish.name == before[id].name and fish.genes == before[id].genes
+  }
+}
+
+// Nobody loses a fish that they didn't offer, whether they're the keeper or a neighbor.
+pub spec fn moves_only_offers(now: [Fish], before: [Fish]) -> Bool {
+  now.size == before.size and every id, fish in before {
+    now[id].pond == fish.pond or (fish.pond == :home and fish.plan == :offer)
   }
 }
 
@@ -258,9 +266,6 @@ pub fn Summer.end_week(edit self) {
       )
     }
   }
-
-  // Nobody loses a fish that they didn't offer, whether they're the keeper or a neighbor.
-  claim every id, fish in old @brood { fish.is_offered() or @brood[id].pond == fish.pond }
 
   // No fish shrinks or loses its sketch, and no offer is left standing.
   claim every id, fish in old @brood {

@@ -6,7 +6,9 @@ import ./fish { Fish, Plan }
 import ./genes { Genes }
 import ./growth { Food, room_for_adults }
 import ./hatching { Seeds }
-import ./summer { FishId, Refusal, Summer, are_same_fish, brood_size, is_possible_brood }
+import ./summer {
+  FishId, Refusal, Summer, are_same_fish, brood_size, is_possible_brood, moves_only_offers,
+}
 
 pub data Parent { name: Text, genes: Genes }
 
@@ -19,6 +21,14 @@ pub type Move =
   | withdraw_offers
   | end_week
   | spawn(mother: FishId, father: FishId, seed: Int)
+
+spec fn Move.may_unmark(self, id: Int) -> Bool {
+  match self {
+    :set_plan(picked, _) | :toggle_plan(picked, _) => picked == id
+    :spawn(_, _, _) => true
+    else => false
+  }
+}
 
 pub type Village {
   pub readonly summer: Summer,
@@ -33,6 +43,11 @@ pub type Village {
     @mother.was_kept_from(brood) and @father.was_kept_from(brood) and @mother.name != @father.name
   }
   claim every method { keeps_every_fish(self, old self) }
+  // Summer claims this of each step, but one move could take two: offer a fish, and end the week.
+  claim every method {
+    @earlier_broods.size > old @earlier_broods.size
+      or moves_only_offers(@summer.brood, old @summer.brood)
+  }
 
 pub Village is Json
 
@@ -69,6 +84,11 @@ pub fn Village.play(edit self, move: Move, seen: Summer) {
 
   // No move lands on a week, a brood or an offer that the keeper hadn't seen.
   claim if old @summer != seen { fails and identical(self, old self) }
+
+  // A fish that's marked to keep stays so all summer, unless the keeper picks that very fish.
+  claim every id, fish in old @summer.brood {
+    if fish.plan == :keep and not move.may_unmark(id) { @summer.brood[id].plan == :keep }
+  }
 
   if @summer != seen { fail Refusal.out_of_date }
   match move {
