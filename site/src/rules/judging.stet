@@ -26,8 +26,8 @@ pub fn judge(adult: Look) -> Card {
 
   Card {
     variety: variety_of(adult),
-    size_points: ((adult.length - 100) / 2).clamp(0, 30),
-    tail_points: ((adult.tail - 50) / 3).clamp(0, 20),
+    size_points: (adult.length.clamp(100, 160) - 100) / 2,
+    tail_points: (adult.tail.clamp(50, 110) - 50) / 3,
   }
 }
 

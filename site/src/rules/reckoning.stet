@@ -12,6 +12,8 @@ pub fn Entry.was_kept(self) -> Bool { @fish.pond is not :neighbor(_) }
 pub type Reckoning { pub readonly ranking: List<Entry> }
 
 pub fn Reckoning.new(brood: [Fish]) -> Reckoning {
+  claim never panics
+
   // The tour of the ponds lists these entries, so each fish has to have exactly one.
   claim is_permutation(result.ranking.map(entry => entry.fish), brood)
   claim every entry in result.ranking {
