@@ -58,7 +58,7 @@ pub fn Stage.scatter(edit self, food: Food) {
 }
 
 pub fn Stage.draw(self, pen: Pen) {
-  painted = @scenery else return
+  painted = @scenery else panic("a stage is fitted before it's drawn")
   basin = @water.basin
   (left, top) = (-basin.width / 2.0, -basin.height / 2.0)
   scenery.center_on(pen, basin)
@@ -78,7 +78,7 @@ pub fn Stage.draw(self, pen: Pen) {
 
 pub fn Stage.draw_tags(self, pen: Pen, residents: [Resident], noticed: Int?) {
   for resident in residents.sorted_by(it => it.id == noticed) {
-    pose = @water.swimmers.first_where(it => it.id == resident.id)?.pose else continue
+    pose = @water.swimmers.first_where(it => it.id == resident.id)?.pose else panic("it has been stocked")
     if resident.id == noticed { @lift(pen, resident, pose) }
     match resident.plan {
       :keep => tags.draw_keep_mark(pen, pose)
