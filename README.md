@@ -22,6 +22,21 @@ Then you can breed two of your six, and begin again. The game is saved in the br
 
 It's written in Stet, whose pages are experimental. It has been tried only in Chromium.
 
+## Questions for the owner
+
+- **Do the first brood's parents need a pond?** Caroline and Edmond belong to a breeder elsewhere, so
+  "every fish hatched" is taken to mean hatched in the village. They could live in the millpond.
+- **Should a pond show every year's fish together?** It's visited one brood at a time, so in the
+  third summer the millpond holds twelve and shows six.
+- **Should the page ask before it replaces a save that it can't read?** It says so afterward, and
+  keeps the text under "comets.unread", but has no way to bring that back. That would matter if an
+  older version of the page ever met a newer one's save.
+- **Should a save be proof against editing?** One that's within the limits is believed, and the hidden
+  patterns can be read from it. Saving seeds and moves would stop edits, but tie saves to today's rules.
+- **Is the browser's plain storage safe enough?** A browser that's killed can lose a minute of moves,
+  and of two tabs that save within a few milliseconds, one may lose a move. It's full after some 350
+  summers, and the page then says that it can't save. Other storage would mean moving the saved games.
+
 ## The rules that it keeps
 
 The proofs are about the game's rules, and stop short of what the page draws. That's only tested, by
@@ -33,18 +48,23 @@ A fish records its own pond, so it can't be in two or in none.
 
 - **Proved:** A pond's list has just the fish that name it, and the final ranking has each fish
   once. Every brood, of this summer or an earlier one, has forty fish with different names. No move
-  loses or swaps one, and hatching the next brood moves your six to the millpond. Only a fish that
-  you offered leaves during a summer, and exactly six are left at its end. Only three things write
-  the saved game: a move, opening the page, and Start over, which waits for a yes.
-- **Only tested:** That the page lists each fish once, and that opening it keeps a saved game and
-  saves a new one. Two tabs are tested taking turns. A browser has no lock on its storage, so if
-  both save within a few milliseconds, one of those saves may be lost.
+  loses or swaps one, and hatching the next brood moves your six to the millpond. During a summer, no
+  move changes the pond of a fish that wasn't already on offer, and a fish that's marked to keep
+  stays so unless you pick it. Exactly six are left at the end. Only three things write the saved
+  game: a move, opening the page, and Start over, which waits for a yes.
+- **Proved:** A move is refused, and changes nothing, if the summer isn't the one that it was chosen
+  in, as when a tab has fallen behind another.
+- **Only tested:** That the page lists each fish once, that it gives each move the summer on the
+  screen and saves just what comes of it, and that opening it keeps a saved game and saves a new one.
+  Two tabs are tested taking turns, and with one missing the other's saves.
 
 ### A patch already uncovered always agrees with the adult pattern
 
 - **Proved:** For every fish and week, a patch that isn't bronze has the same color in each later
   week and in the adult. No adult has bronze left, and no move changes a fish's genes. A sketch has
   the colors of the week that it was made in, which is never a week to come.
+- **Only tested:** That a first brood begins nearly all bronze, and that a quicker pace clears it
+  sooner.
 - **Only tested:** That each patch of the body, each side fin and each stripe of the tail is painted
   in its own shade, and that the pond, the bowl and the portraits show the right week. The fins are
   read from the notebook's sketches, which are drawn by the same code as the pond's fish.
@@ -72,20 +92,22 @@ Their code is given only a `Look`, which has the shades that show, a length and 
   Each fish is from 43 to 59 mm long, plus at most 15 for each week gone by. One that has left went
   in an earlier week, to a neighbor who called then. A later brood's parents are two of last
   summer's six.
-- **Proved:** In any game that passes that check, no move panics, nor does working out the crowding,
-  and there's always a way to end the week.
+- **Proved:** In any game that passes that check, no move panics, nor does working out the crowding
+  or judging and ranking a brood, and there's always a way to end the week.
 - **Not checked:** A save isn't replayed, so one that was edited within those limits is believed.
-- **Only tested:** That a game reads back as it was saved, and that judging and drawing don't panic.
+- **Only tested:** That a game reads back as it was saved, that you're told when one can't be read,
+  and that the verdict's totals and drawing don't panic.
 
 ### The rest
 
 It's proved just when feeding, inspecting, marking and breeding are refused, and what each changes.
-A brood is hatched from the two fish that you chose, and crossing two gives a pace within 25 of
-their average, a tail within 20 and a vigor within 1. No fish shrinks, a pond over 100% full has a
+A brood is hatched from the two fish that you chose, and each fry has a pace within 25 of their
+exact average, a tail within 20 and a vigor within 1. No fish shrinks, a pond over 100% full has a
 lower growth rate, a score is from 0 to 100, and the ranking runs from the highest score down.
 
-Only tested: that each button makes the right move, the figures for crowding and growth, how a
-pattern is inherited and named, the verdict's totals, swimming, and fitting a phone. Generated
+Only tested: that each button makes the right move and each move reaches its rule, that a click in
+the pond goes to the fish that's named, the figures for crowding and growth, how a pattern is
+inherited and named, the verdict's totals, swimming, the keyboard, and fitting a phone. Generated
 summers are compared, move by move, with a plain model that has its own figures, tastes and turns.
 The scenery has only been looked at.
 
@@ -97,8 +119,9 @@ The scenery has only been looked at.
 - An offer that nobody takes lapses when the week ends.
 - The crowding that's shown is for the pond as it will be once this week's gifts have gone.
 - A fish that you give away grows from then on as it would on flakes in a roomy pond.
-- Adults stop growing, and the ponds are visited one year's brood at a time.
-- The first brood's parents belong to a breeder elsewhere, and aren't in any of the village's ponds.
+- Adults stop growing. The slider on the tour winds back a fish's bronze and tail, but not its size.
+- Names differ within a brood, but a fry may have the name of a parent.
+- Each brood begins with Inspect in hand.
 - A new game is saved as soon as it opens. A saved game that can't be read gives way to a new one.
 
 ## The code
