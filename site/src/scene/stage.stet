@@ -78,7 +78,8 @@ pub fn Stage.draw(self, pen: Pen) {
 
 pub fn Stage.draw_tags(self, pen: Pen, residents: [Resident], noticed: Int?) {
   for resident in residents.sorted_by(it => it.id == noticed) {
-    pose = @water.swimmers.first_where(it => it.id == resident.id)?.pose else panic("it has been stocked")
+    pose = @water.swimmers.first_where(it => it.id == resident.id)?.pose
+      else panic("it has been stocked")
     if resident.id == noticed { @lift(pen, resident, pose) }
     match resident.plan {
       :keep => tags.draw_keep_mark(pen, pose)
