@@ -22,20 +22,30 @@ Then you can breed two of your six, and begin again. The game is saved in the br
 
 It's written in Stet, whose pages are experimental. It has been tried only in Chromium.
 
-## Questions for the owner
+## Wishes and favors
 
-- **Do the first brood's parents need a pond?** Caroline and Edmond belong to a breeder elsewhere, so
-  "every fish hatched" is taken to mean hatched in the village. They could live in the millpond.
-- **Should a pond show every year's fish together?** It's visited one brood at a time, so in the
-  third summer the millpond holds twelve and shows six.
-- **Should the page ask before it replaces a save that it can't read?** It says so afterward, and
-  keeps the text under "comets.unread", but has no way to bring that back. That would matter if an
-  older version of the page ever met a newer one's save.
-- **Should a save be proof against editing?** One that's within the limits is believed, and the hidden
-  patterns can be read from it. Saving seeds and moves would stop edits, but tie saves to today's rules.
-- **Is the browser's plain storage safe enough?** A browser that's killed can lose a minute of moves,
-  and of two tabs that save within a few milliseconds, one may lose a move. It's full after some 350
-  summers, and the page then says that it can't save. Other storage would mean moving the saved games.
+Each summer, each neighbor wishes for one variety. The table repeats every three summers.
+
+| Summer | Mrs. Akane | Dr. Whitlock | Little Pia | Old Bram |
+|-|-|-|-|-|
+| 1 | Scarlet | Snow | Two-step | Ember |
+| 2 | Ember | Frost | Stepping stones | Snow |
+| 3 | Scarlet | Red cap | Frost | Scarlet |
+
+- **A fish is clear** when it has no bronze left. The bowl then names its variety, and so does a
+  card whose sketch is clear.
+- **Wishes come first** when a week ends. In calling order, each caller whose wish is open takes
+  their favorite of the clear, offered fish of that variety. Ordinary turns then start from the first
+  caller. Both kinds of gift count toward the week's limit and the forecast. A fish that leaves with
+  any bronze grants nothing, and open wishes lapse at summer's end.
+- **A granted wish adds 15** to the summer's total. The record lists each finished summer, and marks
+  the best total, the earliest in a tie.
+- **It also earns a favor,** which keeps until it's spent. One parent of a brood may be any fish, of
+  any summer, in the pond of a neighbor who owes you. Hatching spends the favor, and the fish stays
+  where it is.
+- **A neighbor owes** exactly the wishes that you've granted them, less the parents that they've
+  lent, and never fewer than none. Each wish is granted once at most.
+- **A game from before there were wishes** carries on, with none granted for the weeks already played.
 
 ## The rules that it keeps
 
@@ -122,7 +132,19 @@ The scenery has only been looked at.
 - Adults stop growing. The slider on the tour winds back a fish's bronze and tail, but not its size.
 - Names differ within a brood, but a fry may have the name of a parent.
 - Each brood begins with Inspect in hand.
-- A new game is saved as soon as it opens. A saved game that can't be read gives way to a new one.
+- The first brood's parents belong to a breeder elsewhere, and have no pond in the village.
+- A pond shows one brood at a time, so in the third summer the millpond holds twelve and shows six.
+- A new game is saved as soon as it opens.
+
+## Limits
+
+- A saved game that can't be read gives way to a new one, without asking. The page says so, and
+  keeps the text under "comets.unread", but has no way to bring it back.
+- A save doesn't resist editing. One that's within the limits is believed, and the hidden patterns
+  can be read from it.
+- The game is in the browser's plain storage. A browser that's killed can lose a minute of moves, and
+  of two tabs that save within a few milliseconds, one may lose a move. It's full after some 350
+  summers, and the page then says that it can't save.
 
 ## The code
 
