@@ -75,3 +75,8 @@ pub fn ever_changing(genes: Genes) -> Genes {
     every week in 1..11 { bronze_patches(it, week) > bronze_patches(it, week + 1) + 3 }
   })
 }
+
+// A fish that has just one patch of bronze left in this week.
+pub fn nearly_clear(genes: Genes, week: Week) -> Genes {
+  with_pigment(genes, 140, it => bronze_patches(it, week) == 1)
+}

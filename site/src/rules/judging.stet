@@ -31,6 +31,14 @@ pub fn judge(adult: Look) -> Card {
   }
 }
 
+// A fish has no variety to go by until it's clear, since any bronze could hide a marking.
+pub fn clear_variety(look: Look) -> Variety? {
+  claim (result is none) == look.skin.has(:bronze)
+  claim if result is some(variety) { variety == judge(look).variety }
+
+  if look.skin.has(:bronze) { none } else { variety_of(look) }
+}
+
 fn variety_of(adult: Look) -> Variety {
   markings = red_islands(adult).filter(island => island.size >= smallest_marking)
   is_on_head = markings.all(marking => marking.all(patch => patch / columns < head_rows))

@@ -40,3 +40,7 @@ test "red on opposite flanks is two markings, and a fleck is none" {
 expect judge(banded("###....###")) == Card { variety: :two_step, size_points: 20, tail_points: 10 }
 expect judge(Look { ..banded(".####"), length: 175, tail: 110 }).total() == 100
 expect judge(Look { ..banded(""), length: 90, tail: 50 }).total() == 5
+
+expect clear_variety(showing(red: 300)) == :scarlet
+expect clear_variety(showing(red: 299)) is none
+expect clear_variety(showing()) is none

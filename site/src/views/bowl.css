@@ -11,6 +11,7 @@
 .bowl { display: block; width: 100%; aspect-ratio: 1; margin: 0 auto; border-radius: 50%; box-shadow: 6px 14px 30px #0008 }
 .notes { display: grid; gap: 14px; margin: 0 }
 .notes h2 { font-size: 2.4rem; line-height: 1.1 }
+.variety { color: var(--gold); font: 1.4rem var(--font-heading) }
 
 .shades { display: flex; height: 10px; border-radius: 5px; overflow: hidden }
 .shade-red { background: #e43814 }

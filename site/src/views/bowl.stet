@@ -4,6 +4,7 @@ import widgets/dialog
 import ../game
 import ../rules/calendar { Week }
 import ../rules/fish { Fish, Plan }
+import ../rules/judging { clear_variety }
 import ../rules/look { Look }
 import ../scene/bowl as glazed_bowl
 import ../scene/comet { Sprite }
@@ -19,6 +20,7 @@ pub view Inspection(fish: Fish, week: Week, on.close) {
   }
 
   <Bowl name={fish.name} look={@look} on.close={on.close()}>
+    if clear_variety(@look) is some(variety) { <p class="variety">{variety.label}</p> }
     <dl class="facts measurements">
       <div><dt>"Body"</dt><dd>"{@look.length} mm"</dd></div>
       <div><dt>"Tail"</dt><dd>"{@look.tail}% of the body"</dd></div>

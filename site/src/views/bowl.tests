@@ -1,6 +1,6 @@
 import test_tabs { css, open_tab, role }
 import ../keeper { open_game, pass_week, shade_on }
-import ../rules/genes { made_plain }
+import ../rules/genes { made_plain, nearly_clear }
 import ../rules/look { Shade }
 import ../rules/summer { Summer, even_summer, play_week, with_fish }
 import ./portrait { describe }
@@ -95,4 +95,24 @@ test "the bowl tells of a fish that's half turned just as it is this week" {
   tab.click("Put it back")
   pass_week(tab)
   expect tab.name_of(css(".roster .portrait")) == today
+}
+
+test "the bowl names a variety once the last patch has cleared, and a card once its sketch has" {
+  set_time_limit(120s)
+  var summer = with_fish(with_plain_fish(:red), 7, fish => fish.genes = nearly_clear(fish.genes, 7))
+  for _ in 1..7 { play_week(edit summer, []) }
+  tab = open_game(summer)
+  tab.click("Fry 7")
+  expect tab.count(css(".bowl")) == 1 and tab.count(css(".variety")) == 0
+  tab.click("Put it back")
+
+  // The fish is clear now, but its sketch isn't.
+  pass_week(tab)
+  expect tab.count(css(".variety")) == 0
+  expect tab.attribute("Fry 7", "aria-description") == "undecided"
+  tab.click("Fry 7")
+  expect tab.texts(css("dialog .variety")) == ["Scarlet"]
+  tab.click("Put it back")
+  expect tab.texts(css(".roster .variety")) == ["Scarlet"]
+  expect tab.attribute("Fry 7", "aria-description") == "Scarlet, undecided"
 }

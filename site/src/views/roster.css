@@ -13,8 +13,13 @@
 
 button {
   position: relative;
-  display: block;
+  display: flex;
+  flex-direction: column;
+  align-items: stretch;
+  justify-content: start;
+  gap: 0;
   width: 100%;
+  height: 100%;
   padding: 2px;
   border: 1px solid var(--border);
   border-radius: 8px;
@@ -31,6 +36,7 @@ button::after { position: absolute; top: 0; left: 4px; font-size: 0.8rem }
 
 .sketched { position: absolute; top: 0; right: 4px; font-size: 0.62rem }
 .name { display: block; font-size: 0.78rem }
+.variety { display: block; font-size: 0.7rem; line-height: 1.15 }
 .unseen { display: grid; place-items: center; aspect-ratio: 5 / 2; color: #6b8078; font: italic 1.1rem var(--font-heading) }
 
 @media (max-width: 900px) {
