@@ -129,3 +129,18 @@ test "the page reads and looks the same, whichever colors are under the bronze" 
   set_time_limit(180s)
   expect sights(hiding(:red, :white)) == sights(hiding(:white, :red))
 }
+
+test "on a phone, a card's star and week are on a line above its sketch" {
+  set_time_limit(120s)
+  var summer = even_summer()
+  summer.inspect(3)
+  summer.set_plan(3, :keep)
+  tab = open_game(summer)
+  for width in [320, 390, 932] {
+    tab.resize(width, 740)
+    for note in [css(".mark", text: "★"), css(".sketched")] {
+      box = tab.bounding_box(note)
+      expect box.y + box.height <= tab.bounding_box(css(".roster canvas")).y
+    }
+  }
+}

@@ -19,6 +19,11 @@ pub view Roster(shoal: List<Fish>, edit noticed: Int?, on.pick: Int) {
           on.blur={if @noticed == fish.id { @noticed = none }}
           on.click={on.pick(fish.id)}
         >
+          match fish.plan {
+            :keep => <span class="mark">"★"</span>
+            :offer => <span class="mark">"➜"</span>
+            :undecided => {}
+          }
           <Sketch fish={fish}/>
           <span class="name">{fish.name}</span>
           if variety is some(known) { <small class="variety">{known.label}</small> }
