@@ -10,6 +10,7 @@ var first_village = Village(new_seed())
 live saved = storage.slot("comets", @first_village)
 pub live village = @saved.value
 pub live summer = @village.summer
+pub live year = @village.year()
 
 // Otherwise a reload before the first move would hatch another forty.
 task save_first_village { save_if_new() }

@@ -1,8 +1,9 @@
 import ./calendar { Week, last_week, summers_end }
 import ./genes { Genes }
 import ./growth { is_possible_length }
+import ./judging { Variety }
 import ./look { Look, patch_count }
-import ./neighbors { Neighbor, callers }
+import ./neighbors { Gift, Neighbor, callers }
 import ./pattern { Pattern }
 
 // The keeper's six go to the village millpond when a new brood needs the room.
@@ -25,11 +26,17 @@ pub data Fish {
   plan: Plan = :undecided,
   inspection: Inspection? = none,
   given_in: Week? = none,
+  // What its new owner had wished for, if that's why they took it.
+  granted_wish: Variety? = none,
 }
 
 pub fn Fish.is_home(self) -> Bool { @pond == :home }
 
 pub fn Fish.is_offered(self) -> Bool { @is_home() and @plan == :offer }
+
+pub fn Fish.granted_wish_of(self, neighbor: Neighbor) -> Bool {
+  @granted_wish is not none and @pond == :neighbor(neighbor)
+}
 
 pub fn Fish.was_inspected_in(self, week: Week) -> Bool {
   @inspection is some(inspection) and inspection.week == week
@@ -41,7 +48,7 @@ pub fn Fish.is_possible_in(self, week: Week) -> Bool {
 }
 
 fn Fish.has_possible_pond(self, week: Week) -> Bool {
-  :neighbor(neighbor) = @pond else return @given_in is none
+  :neighbor(neighbor) = @pond else return @given_in is none and @granted_wish is none
   @given_in is some(given) and given < week and callers(given).has(neighbor) and @plan != :offer
 }
 
@@ -84,17 +91,18 @@ pub fn Fish.remembered_look(self) -> Look? {
 
 // An offer lasts for one week, so that a fish that has since colored isn't given away by mistake.
 // The neighbors' ponds are roomy, and they feed flakes.
-pub fn Fish.a_week_later(self, taker: Neighbor?, week: Week, home_rate: u8) -> Fish {
+pub fn Fish.a_week_later(self, outcome: Gift?, week: Week, home_rate: u8) -> Fish {
   proved require week <= last_week
     and @is_possible_in(week)
     and home_rate <= growth.Food.bloodworms.richness
-  proved require if taker is some(neighbor) { @is_home() and callers(week).has(neighbor) }
+  proved require if outcome is some(gift) { @is_home() and callers(week).has(gift.taker) }
   claim result.is_possible_in(week + 1)
 
   var fish = self
-  if taker is some(neighbor) {
-    fish.pond = :neighbor(neighbor)
+  if outcome is some(gift) {
+    fish.pond = :neighbor(gift.taker)
     fish.given_in = week
+    fish.granted_wish = gift.wish
   }
 
   if fish.plan == :offer { fish.plan = :undecided }
@@ -103,6 +111,10 @@ pub fn Fish.a_week_later(self, taker: Neighbor?, week: Week, home_rate: u8) -> F
 }
 
 pub fn fish_in(brood: [Fish], pond: Pond) -> List<Fish> { brood.filter(fish => fish.pond == pond) }
+
+pub fn is_granted(brood: [Fish], neighbor: Neighbor) -> Bool {
+  brood.any(fish => fish.granted_wish_of(neighbor))
+}
 
 pub proof fn each_fish_is_in_exactly_one_pond(brood: [Fish], fish: Fish, pond: Pond) {
   claim fish_in(brood, pond).has(fish) == (brood.has(fish) and pond == fish.pond)

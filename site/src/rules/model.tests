@@ -1,17 +1,27 @@
-// A plain model of a summer. It takes each fish's skin from the game, and works out all the rest
-// with figures of its own, so don't make it share the game's helpers.
+// A plain model of a summer. It takes each fish's skin and adult variety from the game, and works
+// out all the rest with figures of its own, so don't make it share the game's helpers.
 import json
 import ./fish { Plan, Pond }
 import ./genes { Genes }
 import ./growth { Food }
+import ./judging { Variety, judge }
+import ./look { Look }
 import ./neighbors { Neighbor }
 import ./summer { FishId }
-import ./village { Move, Village }
+import ./village { Move, Village, village_in }
 
 const rota: List<List<Neighbor>> = [
   [:bram, :pia], [:akane, :whitlock], [:pia, :akane], [:whitlock, :bram],
   [:bram, :pia], [:akane, :whitlock], [:pia, :akane], [:whitlock, :bram],
   [:bram, :pia], [:whitlock, :akane, :pia, :bram],
+]
+
+// These are Mrs. Akane's, Dr. Whitlock's, Little Pia's and Old Bram's.
+const wish_list: List<List<Variety>> = [
+  [:scarlet, :snow, :two_step, :ember],
+  [:ember, :frost, :stepping_stones, :snow],
+  [:scarlet, :red_cap, :frost, :scarlet],
+  [:scarlet, :snow, :two_step, :ember],
 ]
 
 data PlainFish {
@@ -22,9 +32,17 @@ data PlainFish {
   plan: Plan = :undecided,
   seen_in: Int = 0,
   left_in: Int = 0,
+  wished: Variety? = none,
 }
 
-data Model { fish: List<PlainFish>, week: Int = 1, meal: Food? = none, eaten: List<Food> = [] }
+data Model {
+  fish: List<PlainFish>,
+  year: Int,
+  week: Int = 1,
+  meal: Food? = none,
+  eaten: List<Food> = [],
+  contented: List<Neighbor> = [],
+}
 
 fn Model.can_reach(self, id: Int) -> Bool { @week <= 10 and @fish[id].pond == :home }
 
@@ -90,18 +108,38 @@ fn rank(fish: PlainFish, neighbor: Neighbor, week: Int) -> (Int, Int, Text) {
 }
 
 fn Model.give_away(edit self) {
-  for turn in 0..if @week == 10 { 40 } else { 6 } {
-    if @fish.count(it => it.pond == :home) == 6 { return }
-    neighbor = rota[@week - 1][turn % rota[@week - 1].size]
-    offered = List.filled_by(40, id => id).filter(id => @fish[id].plan == :offer)
-    chosen = offered.min_by(id => rank(@fish[id], neighbor, @week)) else return
-    @fish[chosen] = PlainFish {
-      ..@fish[chosen],
-      pond: :neighbor(neighbor),
-      plan: :undecided,
-      left_in: @week,
+  var turns = if @week == 10 { 40 } else { 6 }
+  for neighbor in rota[@week - 1] {
+    if not @contented.has(neighbor) and @give(neighbor, wish_list[@year - 1][Int(neighbor)]) {
+      @contented.push(neighbor)
+      turns -= 1
     }
   }
+
+  for turn in 0..turns {
+    _ = @give(rota[@week - 1][turn % rota[@week - 1].size], none)
+  }
+}
+
+fn Model.give(edit self, neighbor: Neighbor, wished: Variety?) -> Bool {
+  if @fish.count(it => it.pond == :home) == 6 { return false }
+  offered = List.filled_by(40, id => id).filter(id => @fish[id].plan == :offer)
+  suitable = offered.filter(id => wished is none or has_turned_out(@fish[id], @week) == wished)
+  chosen = suitable.min_by(id => rank(@fish[id], neighbor, @week)) else return false
+  @fish[chosen] = PlainFish {
+    ..@fish[chosen],
+    pond: :neighbor(neighbor),
+    plan: :undecided,
+    left_in: @week,
+    wished,
+  }
+
+  true
+}
+
+fn has_turned_out(fish: PlainFish, week: Int) -> Variety? {
+  if fish.genes.skin(week).count(shade => shade == :bronze) > 0 { return none }
+  judge(Look { skin: fish.genes.skin(11), length: 0, tail: 0 }).variety
 }
 
 fn Model.grow(edit self, food: Food) {
@@ -134,6 +172,7 @@ fn play_both(edit village: Village, edit model: Model, move: Move) {
     expect (fish.length, fish.pond, fish.plan) == (plain.length, plain.pond, plain.plan)
     expect (fish.inspection?.week else 0) == plain.seen_in
       and (fish.given_in else 0) == plain.left_in
+    expect fish.granted_wish == plain.wished
   }
 }
 
@@ -161,21 +200,24 @@ fn moves_for(chore: Chore) -> List<Move> {
   }
 }
 
+type EarlyYear = Int where 1 <= it <= 4
+
+fn model_of(village: Village, year: EarlyYear) -> Model {
+  brood = village.summer.brood
+  Model {
+    fish: brood.map(it => PlainFish { name: it.name, genes: it.genes, length: it.length }),
+    year,
+  }
+}
+
 // There are more rounds than weeks, so that a last week can be refused, and moves tried after it.
 test "a summer agrees with a plain model, and can be saved and read back in any week" (
   seed: u8,
+  year: EarlyYear,
   rounds: [Chores; 14],
 ) {
   set_time_limit(180s)
-  var village = Village(seed)
-  var model = Model {
-    fish: village.summer.brood.map(it => PlainFish {
-      name: it.name,
-      genes: it.genes,
-      length: it.length,
-    }),
-  }
-
+  var village = village_in(Village(seed).summer, year), model = model_of(village, year)
   for chores in rounds {
     for move in chores.flat_map(moves_for) + [Move.feed(:flakes), Move.end_week] {
       play_both(edit village, edit model, move)
@@ -183,4 +225,22 @@ test "a summer agrees with a plain model, and can be saved and read back in any 
 
     expect json.decode<Village>(json.encode(village)) == village
   }
+}
+
+// Generated summers give most of their fish away before they're clear.
+test "summers in which the fish are offered late agree with the model, and grant many wishes" {
+  set_time_limit(120s)
+  year = each(1..5)
+  var granted = 0
+  for seed in 0..4 {
+    var village = village_in(Village(seed).summer, year), model = model_of(village, year)
+    for week in 1..=10 {
+      if week >= 7 { play_both(edit village, edit model, :offer_undecided) }
+      for move in [Move.feed(:flakes), Move.end_week] { play_both(edit village, edit model, move) }
+    }
+
+    granted += model.contented.size
+  }
+
+  expect granted >= 8
 }

@@ -1,5 +1,6 @@
 // The neighbors, and how they choose. This file knows of Looks, and never of fish or their genes.
-import ./calendar { Week, last_week }
+import ./calendar { Week, Year, last_week }
+import ./judging { Variety, clear_variety }
 import ./look { Look }
 
 pub table Neighbor | title: Str     | taste: Str {
@@ -20,6 +21,24 @@ pub fn callers(week: Week) -> List<Neighbor> {
     3 => [:pia, :akane]
     else => [:whitlock, :bram]
   }
+}
+
+// The wishes repeat every three summers.
+pub fn Neighbor.wish(self, year: Year) -> Variety { wish_in_cycle(year % 3, self) }
+
+table wish_in_cycle(summer: Int, neighbor: Neighbor) -> Variety {
+  1 | :akane    => :scarlet
+  1 | :whitlock => :snow
+  1 | :pia      => :two_step
+  1 | :bram     => :ember
+  2 | :akane    => :ember
+  2 | :whitlock => :frost
+  2 | :pia      => :stepping_stones
+  2 | :bram     => :snow
+  _ | :akane    => :scarlet
+  _ | :whitlock => :red_cap
+  _ | :pia      => :frost
+  _ | :bram     => :scarlet
 }
 
 // A neighbor's own taste comes first. Between fish that suit it equally, more color wins.
@@ -58,31 +77,70 @@ fn Neighbor.favorite(self, pail: [Look?]) -> Int? {
   (try best).0
 }
 
-// The neighbors take turns, and each takes their favorite of what is left in the pail. Returns who
-// took the fish in each place, if anyone did.
-pub fn share_out(take pail: List<Look?>, week: Week, turns: Size) -> List<Neighbor?> {
+// The pail, with only the clear fish of one variety left in it.
+fn only(variety: Variety, pail: [Look?]) -> List<Look?> {
+  pail.map(offer => if is_clearly(variety, offer) { offer } else { none })
+}
+
+pub fn is_clearly(variety: Variety, offer: Look?) -> Bool {
+  offer is some(look) and clear_variety(look) == variety
+}
+
+// Who takes a fish, and the wish of theirs that it grants, if it isn't taken on an ordinary turn.
+pub data Gift { taker: Neighbor, wish: Variety? = none }
+
+// Each caller whose wish is open takes their favorite of the fish that would grant it.
+fn grant_wishes(
+  edit pail: List<Look?>,
+  week: Week,
+  limit: Size,
+  year: Year,
+  wishing: [Neighbor],
+) -> List<Gift?> {
+  var gifts: List<Gift?> = List.filled(pail.size, none)
+  for visitor in callers(week) {
+    if filled(gifts) == limit { break }
+    if not wishing.has(visitor) { continue }
+    place = visitor.favorite(only(visitor.wish(year), pail)) else continue
+    gifts[place] = Gift { taker: visitor, wish: visitor.wish(year) }
+    pail[place] = none
+  }
+
+  gifts
+}
+
+// The wishes of those who are still `wishing` come first. Then the neighbors take turns, and each
+// takes their favorite of what is left in the pail. Returns what became of the fish in each place.
+pub fn share_out(
+  take pail: List<Look?>,
+  week: Week,
+  limit: Size,
+  year: Year,
+  wishing: [Neighbor],
+) -> List<Gift?> {
   claim result.size == old pail.size
-  claim filled(result) == min(turns, filled(old pail))
-  claim every place, taker in result {
-    if taker is some(neighbor) {
-      (old pail)[place] is not none and callers(week).has(neighbor)
+  claim filled(result) == min(limit, filled(old pail))
+  claim every place, outcome in result {
+    if outcome is some(gift) {
+      (old pail)[place] is not none and callers(week).has(gift.taker)
     }
   }
 
-  // Nobody goes home with one fish while another that they like better is left in the pail.
-  claim every place, taker in result {
-    every other, other_taker in result {
-      if taker is some(neighbor) and other_taker is none {
-        neighbor.is_content((old pail)[place], (old pail)[other])
+  // On an ordinary turn, nobody takes one fish while another that they like better is left.
+  claim every place, outcome in result {
+    every other, other_outcome in result {
+      if outcome is some(gift) and gift.wish is none and other_outcome is none {
+        gift.taker.is_content((old pail)[place], (old pail)[other])
       }
     }
   }
 
   visitors = callers(week)
-  var takers: List<Neighbor?> = List.filled(pail.size, none)
+  var gifts = grant_wishes(edit pail, week, limit, year, wishing)
+  turns = limit - filled(gifts)
   for turn in 0..turns {
-    invariant every at, taker in takers {
-      if taker is none {
+    invariant every at, outcome in gifts {
+      if outcome is none {
         pail[at] == (old pail)[at]
       } else {
         pail[at] is none and (old pail)[at] is not none
@@ -91,15 +149,15 @@ pub fn share_out(take pail: List<Look?>, week: Week, turns: Size) -> List<Neighb
 
     visitor = visitors[turn % visitors.size]
     place = visitor.favorite(pail) else break
-    takers[place] = visitor
+    gifts[place] = Gift { taker: visitor }
     pail[place] = none
   }
 
-  takers
+  gifts
 }
 
 spec fn Neighbor.is_content(self, taken: Look?, left: Look?) -> Bool {
   if taken is some(own) and left is some(other) { @liking(other) <= @liking(own) } else { true }
 }
 
-pub spec fn filled<T>(places: [T?]) -> Int { places.count(place => place is not none) }
+pub fn filled<T>(places: [T?]) -> Int { places.count(place => place is not none) }

@@ -40,20 +40,20 @@ spec fn differ_only_unseen(one: Summer, other: Summer) -> Bool {
 }
 
 // Neither the neighbors nor the figures that the keeper plans by can tell such summers apart.
-pub proof fn forecasts_tell_nothing_hidden(one: Summer, other: Summer, food: Food) {
+pub proof fn forecasts_tell_nothing_hidden(one: Summer, other: Summer, food: Food, year: Year) {
   require differ_only_unseen(one, other)
-  claim one.takers() == other.takers()
-  claim one.crowding(food) == other.crowding(food)
+  claim one.gifts(year) == other.gifts(year)
+  claim one.crowding(food, year) == other.crowding(food, year)
   claim one.obstacle() == other.obstacle() and one.most_gifts() == other.most_gifts()
   claim one.inspections_left() == other.inspections_left()
 
   prove one.pail() == other.pail()
-  prove one.staying_lengths() == other.staying_lengths()
+  prove one.staying_lengths(year) == other.staying_lengths(year)
 }
 
 // The rest make one move in two such summers. It's refused in both or in neither, and leaves each
-// fish with the same length, pond, mark and sketch in both. So the two stay alike until a patch
-// that differs is uncovered. Nothing calls these, and a new move needs one of its own.
+// fish with the same length, pond, mark, sketch and wish in both. So the two stay alike until a
+// patch that differs is uncovered. Nothing calls these, and a new move needs one of its own.
 fn refusal_of(move: fn() fails Refusal) -> Refusal? {
   move() catch refusal { return refusal }
   none
@@ -70,7 +70,7 @@ pub fn inspecting_tells_nothing(edit one: Summer, edit other: Summer, id: FishId
   proved require differ_only_unseen(one, other)
   claim result and differ_only_in_color(one, other)
 
-  proof forecasts_tell_nothing_hidden(one, other, :flakes)
+  proof forecasts_tell_nothing_hidden(one, other, :flakes, 1)
   refusal_of(() => one.inspect(id)) == refusal_of(() => other.inspect(id))
 }
 
@@ -93,10 +93,10 @@ pub fn marking_all_tells_nothing(
   refusal_of(() => one.change_plans(from, to)) == refusal_of(() => other.change_plans(from, to))
 }
 
-pub fn a_week_tells_nothing(edit one: Summer, edit other: Summer) -> Bool {
+pub fn a_week_tells_nothing(edit one: Summer, edit other: Summer, year: Year) -> Bool {
   proved require differ_only_unseen(one, other)
   claim result and differ_only_in_color(one, other)
 
-  proof forecasts_tell_nothing_hidden(one, other, one.meal() else :flakes)
-  refusal_of(() => one.end_week()) == refusal_of(() => other.end_week())
+  proof forecasts_tell_nothing_hidden(one, other, one.meal() else :flakes, year)
+  refusal_of(() => one.end_week(year)) == refusal_of(() => other.end_week(year))
 }

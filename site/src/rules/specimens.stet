@@ -15,10 +15,14 @@ table radii(variety: Variety) -> [i8; 4] {
   :snow            => [-9, -9, -9, -9]
 }
 
-pub fn specimen(variety: Variety) -> Look {
+pub fn model_pattern(variety: Variety) -> Pattern {
   blotches =
     List.filled_by(4, i => Blotch { along: i8(13 + 29 * i), across: 0, radius: radii(variety)[i] })
-  pattern = Pattern { blotches, spread: 0, seed: 3 }
+  Pattern { blotches, spread: 0, seed: 3 }
+}
+
+pub fn specimen(variety: Variety) -> Look {
+  pattern = model_pattern(variety)
   Look { skin: List.filled_by(patch_count, patch => pattern.color(patch)), length: 150, tail: 90 }
 }
 

@@ -1,13 +1,13 @@
 // One brood's summer, and all that the keeper can do in it.
 import json { Json }
-import ./calendar { Week, last_week, summers_end }
-import ./fish { Fish, Inspection, Plan, Pond }
+import ./calendar { Week, Year, last_week, summers_end }
+import ./fish { Fish, Inspection, Plan, Pond, is_granted }
 import ./genes { Genes }
 import ./growth { Food, room_for_adults }
 import ./hatching { Seeds, hatchling }
 import ./look { Look }
 import ./names
-import ./neighbors { Neighbor, filled }
+import ./neighbors { Gift, Neighbor, filled }
 import ./pattern { Pattern }
 
 part secrecy
@@ -60,6 +60,15 @@ pub fn is_possible_brood(brood: [Fish], week: Week) -> Bool {
     })
     and (every past in 1..=last_week { sketches_from(brood, past) <= inspections_a_week })
     and (every past in 1..last_week { gifts_in(brood, past) <= gifts_a_week })
+    and grants_no_wish_twice(brood)
+}
+
+fn grants_no_wish_twice(brood: [Fish]) -> Bool {
+  every id, fish in brood {
+    fish.granted_wish is none or every other_id, other in brood {
+      other_id == id or other.granted_wish is none or other.pond != fish.pond
+    }
+  }
 }
 
 fn sketches_from(brood: [Fish], week: Week) -> Int {
@@ -213,37 +222,46 @@ fn Summer.pail(self) -> List<Look?> {
   @brood.map(fish => if fish.is_offered() { some(fish.look(@week)) } else { none })
 }
 
-// Who would take each fish, if the week ended now.
-fn Summer.takers(self) -> List<Neighbor?> { neighbors.share_out(@pail(), @week, @most_gifts()) }
+// The neighbors whose wishes are open.
+fn Summer.wishing(self) -> List<Neighbor> {
+  Neighbor.all.filter(neighbor => not is_granted(@brood, neighbor))
+}
 
-// Two summers that look alike on the day get the same choices, whatever is under the bronze.
-pub proof fn neighbors_go_by_looks(one: Summer, other: Summer) {
+// Who would take each fish, and why, if the week ended now.
+fn Summer.gifts(self, year: Year) -> List<Gift?> {
+  neighbors.share_out(@pail(), @week, @most_gifts(), year, @wishing())
+}
+
+// Two summers that look alike on the day, with the same wishes open, get the same choices, whatever
+// is under the bronze.
+pub proof fn neighbors_go_by_looks(one: Summer, other: Summer, year: Year) {
   require one.week == other.week and one.home_count() == other.home_count()
+  require one.wishing() == other.wishing()
   require every id, fish in one.brood {
     fish.is_offered() == other.brood[id].is_offered()
       and fish.look(one.week) == other.brood[id].look(one.week)
   }
 
-  claim if one.takers() returns takers {
-    if other.takers() returns others { takers == others }
+  claim if one.gifts(year) returns gifts {
+    if other.gifts(year) returns others { gifts == others }
   }
 }
 
 // How full the pond will be on this food, once the neighbors have taken their fish.
-pub fn Summer.crowding(self, food: Food) -> Int {
+pub fn Summer.crowding(self, food: Food, year: Year) -> Int {
   claim never panics
 
-  growth.crowding(@staying_lengths(), food)
+  growth.crowding(@staying_lengths(year), food)
 }
 
 // A fish that has gone, or is about to, takes up no room.
-fn Summer.staying_lengths(self) -> List<Int> {
-  takers = @takers()
-  @brood.map(fish => if fish.is_home() and takers[fish.id] is none { fish.length } else { 0 })
+fn Summer.staying_lengths(self, year: Year) -> List<Int> {
+  gifts = @gifts(year)
+  @brood.map(fish => if fish.is_home() and gifts[fish.id] is none { fish.length } else { 0 })
 }
 
 // The neighbors choose, and then every fish grows for a week in whichever pond it's in.
-pub fn Summer.end_week(edit self) {
+pub fn Summer.end_week(edit self, year: Year) {
   claim never panics
   claim fails == (old @obstacle() is not none)
   claim if fails { identical(self, old self) } else { @week == old @week + 1 }
@@ -251,8 +269,8 @@ pub fn Summer.end_week(edit self) {
 
   // Where a fish goes follows from the pail, and so from nothing that's hidden.
   claim if succeeds {
-    every id, taker in neighbors.share_out(old @pail(), old @week, old @most_gifts()) {
-      @brood[id].pond == destination((old @brood)[id], taker)
+    every id, outcome in old neighbors.share_out(@pail(), @week, @most_gifts(), year, @wishing()) {
+      @brood[id].pond == destination((old @brood)[id], outcome)
     }
   }
 
@@ -260,9 +278,9 @@ pub fn Summer.end_week(edit self) {
   claim if succeeds and old @meal() is some(food) {
     every id, fish in old @brood {
       @brood[id] == fish.a_week_later(
-        (old @takers())[id],
+        (old @gifts(year))[id],
         old @week,
-        growth.growth_rate(old @crowding(food), food),
+        growth.growth_rate(old @crowding(food, year), food),
       )
     }
   }
@@ -278,13 +296,13 @@ pub fn Summer.end_week(edit self) {
 
   if @obstacle() is some(refusal) { fail refusal }
   food = @meal() else panic("hunger is an obstacle")
-  rate = growth.growth_rate(@crowding(food), food)
-  @brood = a_week_later(@brood, @takers(), @week, rate)
+  rate = growth.growth_rate(@crowding(food, year), food)
+  @brood = a_week_later(@brood, @gifts(year), @week, rate)
   @week += 1
 }
 
 // Nothing calls this. It proves that no summer, whether played or read from a save, is a dead end.
-pub fn any_week_can_end(take summer: Summer) -> Bool {
+pub fn any_week_can_end(take summer: Summer, year: Year) -> Bool {
   claim succeeds and result
 
   if summer.is_over() { return true }
@@ -292,32 +310,32 @@ pub fn any_week_can_end(take summer: Summer) -> Bool {
   if summer.meal() is none { summer.feed(:flakes) }
   summer.change_plans(:keep, :offer)
   summer.change_plans(:undecided, :offer)
-  summer.end_week()
+  summer.end_week(year)
   summer.week == week + 1
 }
 
-spec fn destination(fish: Fish, taker: Neighbor?) -> Pond {
-  if taker is some(neighbor) { :neighbor(neighbor) } else { fish.pond }
+spec fn destination(fish: Fish, outcome: Gift?) -> Pond {
+  if outcome is some(gift) { :neighbor(gift.taker) } else { fish.pond }
 }
 
-fn a_week_later(brood: [Fish], takers: [Neighbor?], week: Week, home_rate: u8) -> List<Fish> {
-  proved require takers.size == brood.size and every fish in brood { fish.is_possible_in(week) }
+fn a_week_later(brood: [Fish], gifts: [Gift?], week: Week, home_rate: u8) -> List<Fish> {
+  proved require gifts.size == brood.size and every fish in brood { fish.is_possible_in(week) }
   proved require week <= last_week and home_rate <= Food.bloodworms.richness
-  proved require every id, taker in takers {
-    if taker is some(neighbor) {
-      brood[id].is_home() and neighbors.callers(week).has(neighbor)
+  proved require every id, outcome in gifts {
+    if outcome is some(gift) {
+      brood[id].is_home() and neighbors.callers(week).has(gift.taker)
     }
   }
 
-  claim are_same_fish(result, brood) and at_home(result) == at_home(brood) - filled(takers)
-  claim every id, fish in result { fish.pond == destination(brood[id], takers[id]) }
-  claim every id, fish in result { fish == brood[id].a_week_later(takers[id], week, home_rate) }
+  claim are_same_fish(result, brood) and at_home(result) == at_home(brood) - filled(gifts)
+  claim every id, fish in result { fish.pond == destination(brood[id], gifts[id]) }
+  claim every id, fish in result { fish == brood[id].a_week_later(gifts[id], week, home_rate) }
   claim every past in 1..=last_week { sketches_from(result, past) == sketches_from(brood, past) }
   claim every past in 1..=last_week {
-    gifts_in(result, past) == if past == week { filled(takers) } else { gifts_in(brood, past) }
+    gifts_in(result, past) == if past == week { filled(gifts) } else { gifts_in(brood, past) }
   }
 
   var later = List<Fish>()
-  for id, fish in brood { later.push(fish.a_week_later(takers[id], week, home_rate)) }
+  for id, fish in brood { later.push(fish.a_week_later(gifts[id], week, home_rate)) }
   later
 }

@@ -9,13 +9,13 @@ pub fn some_summer(seed: Int) -> Summer {
 }
 
 // Feeds flakes, offers those of these fish that are still at home, and ends the week.
-pub fn play_week(edit summer: Summer, offered: [Int]) {
+pub fn play_week(edit summer: Summer, offered: [Int], year: Year = 1) {
   summer.feed(:flakes)
   for id in offered {
     if summer.brood[id].is_home() { summer.set_plan(id, :offer) }
   }
 
-  summer.end_week()
+  summer.end_week(year)
 }
 
 pub fn ids(from: Int, to: Int) -> List<Int> { List.filled_by(to - from, i => from + i) }
@@ -27,10 +27,10 @@ test "forty fish hatch, each with a name of its own" (seed: u8) {
 test "the fish are fed once a week, and a treat runs out after three" {
   var summer = some_summer(1)
   for _ in 0..3 {
-    expect summer.end_week() fails Refusal.not_fed
+    expect summer.end_week(1) fails Refusal.not_fed
     summer.feed(:bloodworms)
     expect summer.feed(:flakes) fails Refusal.already_fed
-    summer.end_week()
+    summer.end_week(1)
   }
 
   expect summer.feed(:bloodworms) fails Refusal.out_of_food
@@ -64,7 +64,7 @@ test "the summer can't end with seven fish kept" {
   for _ in 1..10 { play_week(edit summer, []) }
   expect play_week(edit summer, ids(7, 40)) fails Refusal.too_many_kept
   summer.set_plan(6, :offer)
-  summer.end_week()
+  summer.end_week(1)
   expect fish_in(summer.brood, :home).map(fish => fish.id) == ids(0, 6)
   expect summer.feed(:duckweed) fails Refusal.summer_is_over
 }

@@ -1,7 +1,7 @@
 // Every fish that has ever hatched, summer after summer.
 import json { Json }
 import random
-import ./calendar { summers_end }
+import ./calendar { Year, summers_end }
 import ./fish { Fish, Plan }
 import ./genes { Genes }
 import ./growth { Food, room_for_adults }
@@ -76,7 +76,7 @@ pub fn Village.new(seed: Int) -> Village {
   Village { summer: Summer.hatch(mother.genes, father.genes, Seeds(seed)), mother, father }
 }
 
-pub fn Village.year(self) -> Int { @earlier_broods.size + 1 }
+pub fn Village.year(self) -> Year { @earlier_broods.size + 1 }
 
 // `seen` is the summer that the keeper was looking at, which another tab may since have changed.
 pub fn Village.play(edit self, move: Move, seen: Summer) {
@@ -100,7 +100,7 @@ pub fn Village.play(edit self, move: Move, seen: Summer) {
       @summer.set_plan(id, if @summer.brood[id].plan == plan { :undecided } else { plan })
     :offer_undecided => @summer.change_plans(:undecided, :offer)
     :withdraw_offers => @summer.change_plans(:offer, :undecided)
-    :end_week => @summer.end_week()
+    :end_week => @summer.end_week(@year())
     :spawn(mother, father, seed) => @spawn(mother, father, seed)
   }
 }

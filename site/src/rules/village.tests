@@ -3,7 +3,21 @@ import ./growth { Food }
 import ./reckoning { scored_summer }
 import ./summer { even_summer, ids, play_week, with_fish }
 
-pub fn village_in(summer: Summer) -> Village { Village { ..Village(1), summer } }
+// No wish was granted in the summers before this one.
+pub fn village_in(summer: Summer, year: Year = 1) -> Village {
+  village_of(List.filled_by(year - 1, _ => scored_summer(0)) + [summer])
+}
+
+// All but the last of these summers are over, and kept their first two fish.
+pub fn village_of(summers: [Summer]) -> Village {
+  var village = Village(1)
+  for past, summer in summers {
+    if past > 0 { village.spawn(0, 1, 9) }
+    village = Village { ..village, summer }
+  }
+
+  village
+}
 
 test "only two different grown fish of the keeper's own can spawn" {
   var young = village_in(even_summer()), grown = village_in(scored_summer(0))
@@ -115,4 +129,12 @@ test "a saved brood's parents are two of last summer's six" {
   expect not is_believed(it => it.mother.name = "Fry 20")
   expect not is_believed(it => it.father.genes.tail = 110)
   expect not is_believed(it => it.father = copy it.mother)
+}
+
+test "in a saved brood, only a neighbor's fish has granted a wish, and only one of theirs" {
+  expect is_believed(it => it.summer.brood[6].granted_wish = :ember)
+  expect not is_believed(it => it.summer.brood[20].granted_wish = :ember)
+  expect not is_believed(it => {
+    for id in 6..9 { it.summer.brood[id].granted_wish = :ember }
+  })
 }

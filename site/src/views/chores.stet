@@ -43,7 +43,9 @@ view Feeding() {
           <small class="tins">
             if food == :flakes { "Plenty" } else { "{tins} left" }
           </small>
-          <small class="yield">"{growth_rate(game.summer.crowding(food), food)}% growth"</small>
+          <small class="yield">
+            "{growth_rate(game.summer.crowding(food, game.year), food)}% growth"
+          </small>
         </button>
       }
     </div>
@@ -100,7 +102,7 @@ view Giving() {
 
 view WeeksEnd() {
   live food = game.summer.meal() else Food.flakes
-  live crowding = game.summer.crowding(@food)
+  live crowding = game.summer.crowding(@food, game.year)
   live obstacle = game.summer.obstacle()
 
   <section class="weeks-end" class.crowded={@crowding > 100}>

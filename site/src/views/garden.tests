@@ -70,7 +70,7 @@ test "a tab that has fallen behind gives away no fish that it didn't show on off
   summer.feed(:flakes)
   tab = open_game(summer)
 
-  summer.end_week()
+  summer.end_week(1)
   summer.feed(:flakes)
   summer.change_plans(:undecided, :offer)
   save_unheard(tab, summer)
