@@ -6,11 +6,13 @@ import ./rules/summer { Summer }
 import ./rules/village { Village, village_in }
 import ./scene/skin { shade_of }
 
-pub fn open_game(summer: Summer) -> BrowserTab {
-  tab = open_saved(json.encode(village_in(summer)))
+pub fn open_game(summer: Summer) -> BrowserTab { open_village(village_in(summer)) }
+
+pub fn open_village(village: Village) -> BrowserTab {
+  tab = open_saved(json.encode(village))
 
   // If the page didn't believe this summer, the test would go on with some other fish.
-  expect saved_summer(tab) == summer
+  expect saved_summer(tab) == village.summer
   tab
 }
 

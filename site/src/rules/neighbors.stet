@@ -23,6 +23,18 @@ pub fn callers(week: Week) -> List<Neighbor> {
   }
 }
 
+// The first week, from this one on, in which a neighbor calls.
+pub fn Neighbor.next_call(self, from: Week) -> Week {
+  claim result >= from and callers(result).has(self)
+  claim every week in from..result { not callers(week).has(self) }
+
+  for week in from..last_week {
+    if callers(week).has(self) { return week }
+  }
+
+  max(from, last_week)
+}
+
 // The wishes repeat every three summers.
 pub fn Neighbor.wish(self, year: Year) -> Variety { wish_in_cycle(year % 3, self) }
 

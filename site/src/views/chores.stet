@@ -7,12 +7,14 @@ import ../rules/neighbors { callers }
 import ../rules/summer { inspections_a_week }
 import ./lineage { Parents }
 import ./news { News }
+import ./wishes { Wishes }
 
 pub view Chores() {
   <aside class="chores" aria-label="This week">
     <News/>
     <Feeding/>
     <Looking/>
+    <Wishes/>
     <Giving/>
     <WeeksEnd/>
     <Parents/>

@@ -1,6 +1,7 @@
 import ../game
 import ../rules/fish { fish_in }
 import ../rules/neighbors { callers }
+import ./wishes { wish_for }
 
 pub view News() {
   live week = game.summer.week
@@ -18,8 +19,13 @@ pub view News() {
       <p>"Nobody took a fish last week."</p>
     } else {
       for neighbor in callers(@week - 1) {
-        names = fish_in(@gone, :neighbor(neighbor)).map(fish => fish.name)
+        taken = fish_in(@gone, :neighbor(neighbor))
+        names = taken.map(fish => fish.name)
         if not names.is_empty() { <p>"{neighbor.title} took {listed(names)}."</p> }
+        for fish in taken {
+          variety = fish.granted_wish else continue
+          <p>"{fish.name} granted {neighbor.title}'s {wish_for(variety)}."</p>
+        }
       }
     }
     if @week > 1 { <p>"You have {game.summer.home_count()} left."</p> }

@@ -1,0 +1,40 @@
+// What the neighbors wish for.
+import ../game
+import ../rules/calendar { Year }
+import ../rules/fish { is_granted }
+import ../rules/judging { Variety }
+import ../rules/neighbors { Neighbor }
+import ../rules/specimens { specimen }
+import ./portrait { Portrait }
+
+pub view Wishes() {
+  <section>
+    <h2>"The neighbors' wishes"</h2>
+    <WishList year={game.year}>
+      view note(neighbor) {
+        week = neighbor.next_call(game.summer.week)
+        if is_granted(game.summer.brood, neighbor) { <b>"Granted"</b> } else { "Open" }
+        if week == game.summer.week { " · Calls this week" } else { " · Calls in week {week}" }
+      }
+    </WishList>
+  </section>
+}
+
+view WishList(year: Year, note: view(Neighbor)) {
+  <ul class="wishes">
+    for neighbor in Neighbor.all {
+      variety = neighbor.wish(year)
+      <li>
+        <Portrait look={specimen(variety)}/>
+        <div>
+          <p><strong>{neighbor.title}</strong> ": {variety.label}"</p>
+          <small>note(neighbor)</small>
+        </div>
+      </li>
+    }
+  </ul>
+}
+
+pub fn wish_for(variety: Variety) -> Text {
+  "wish for {if variety == :ember { "an" } else { "a" }} {variety.label}"
+}

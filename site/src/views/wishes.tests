@@ -1,0 +1,41 @@
+import test_tabs { css }
+import ../keeper { open_game, open_village, pass_week }
+import ../rules/summer { even_summer }
+import ../rules/village { village_in }
+import ../rules/wishes { make_clear, thinned_to }
+import ./portrait { describe }
+
+with test_tabs
+
+test "a new game shows four open wishes, each with its picture and the next call" {
+  set_time_limit(120s)
+  tab = open_game(even_summer())
+  expect tab.texts(css(".wishes div")) == [
+    "Mrs. Akane: Scarlet Open · Calls in week 2",
+    "Dr. Whitlock: Snow Open · Calls in week 2",
+    "Little Pia: Two-step Open · Calls this week",
+    "Old Bram: Ember Open · Calls this week",
+  ]
+  for place, variety in [Variety.scarlet, Variety.snow, Variety.two_step, Variety.ember] {
+    picture = css(".wishes li:nth-child({place + 1}) canvas")
+    expect tab.name_of(picture) == describe(specimen(variety))
+  }
+}
+
+test "the forecast expects this summer's wish, and the news says which fish granted it" {
+  set_time_limit(120s)
+  var summer = thinned_to(7, 9)
+  for id in 0..6 { make_clear(edit summer, id, :ember, length: 160) }
+  make_clear(edit summer, 6, :snow, length: 80)
+  tab = open_village(village_in(summer, 2))
+  tab.click("Offer all but keepers")
+  expect tab.texts(css(".forecast dd"))[0] == "100% full"
+  expect tab.texts(css(".yield"))[1] == "89% growth"
+  pass_week(tab)
+  expect tab.texts(css(".news p"))
+    == ["Old Bram took Fry 6.", "Fry 6 granted Old Bram's wish for a Snow.", "You have 6 left."]
+  expect tab.texts(css(".wishes div"))[2..] == [
+    "Little Pia: Stepping stones Open · Calls this week",
+    "Old Bram: Snow Granted · Calls this week",
+  ]
+}
