@@ -74,7 +74,7 @@ small, dt { color: var(--muted-foreground) }
   .screen { display: flex; flex-direction: column; gap: 14px }
   .screen > aside { display: contents }
   .waterside { order: -2 }
-  .news, .verdict { order: -1 }
+  .news, .verdict, .outcomes { order: -1 }
   .masthead { gap: 6px 8px }
   .calendar { margin-right: auto }
   .masthead:has(select) .calendar i { display: none }

@@ -76,11 +76,11 @@ view Year() {
   </header>
   if @is_reading { <Guide on.close={@is_reading = false}/> }
   if game.village.earlier_broods.get(@shown - 1) is some(brood) {
-    <Tour key={@shown} brood={brood}>
+    <Tour key={@shown} brood={brood} year={@shown}>
       <button class="primary" on.click={@shown = @this_year}>"Back to this summer"</button>
     </Tour>
   } else if game.summer.is_over() {
-    <Tour brood={game.summer.brood}><Spawning/></Tour>
+    <Tour brood={game.summer.brood} year={@this_year}><Spawning/></Tour>
   } else {
     <Garden/>
   }

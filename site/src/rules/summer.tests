@@ -10,12 +10,23 @@ pub fn some_summer(seed: Int) -> Summer {
 
 // Feeds flakes, offers those of these fish that are still at home, and ends the week.
 pub fn play_week(edit summer: Summer, offered: [Int], year: Year = 1) {
+  feed_and_offer(edit summer, offered)
+  summer.end_week(year)
+}
+
+// The same, as a week went before the neighbors had wishes.
+pub fn play_wishless_week(edit summer: Summer, offered: [Int]) {
+  feed_and_offer(edit summer, offered)
+  gifts = neighbors.share_out(summer.pail(), summer.week, summer.most_gifts(), 1, [])
+  brood = a_week_later(summer.brood, gifts, summer.week, 100)
+  summer = Summer { ..summer, brood, week: summer.week + 1 }
+}
+
+fn feed_and_offer(edit summer: Summer, offered: [Int]) {
   summer.feed(:flakes)
   for id in offered {
     if summer.brood[id].is_home() { summer.set_plan(id, :offer) }
   }
-
-  summer.end_week(year)
 }
 
 pub fn ids(from: Int, to: Int) -> List<Int> { List.filled_by(to - from, i => from + i) }

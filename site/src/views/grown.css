@@ -13,5 +13,6 @@
 .then-and-now:hover { background: var(--water) }
 .title { display: flex; grid-column: 1 / 3; align-items: baseline; gap: 8px }
 .name { font: 1.2rem var(--font-heading) }
+.wished { color: var(--gold) }
 .points { margin-left: auto; color: var(--gold); font: 1.3rem var(--font-heading) }
 .then small { font-size: 0.78rem; white-space: nowrap }

@@ -13,6 +13,7 @@ pub view ThenAndNow(entry: Entry, on.pick) {
     <span class="title">
       <strong class="name">{entry.fish.name}</strong>
       <small class="variety">{entry.card.variety.label}</small>
+      if entry.fish.granted_wish is not none { <small class="wished">"Granted a wish"</small> }
       <span class="points">"{entry.card.total()}"</span>
     </span>
     <span class="then">

@@ -1,7 +1,7 @@
 import ../game
 import ../rules/fish { fish_in }
 import ../rules/neighbors { callers }
-import ./wishes { wish_for }
+import ./wishes { wish_of }
 
 pub view News() {
   live week = game.summer.week
@@ -24,7 +24,7 @@ pub view News() {
         if not names.is_empty() { <p>"{neighbor.title} took {listed(names)}."</p> }
         for fish in taken {
           variety = fish.granted_wish else continue
-          <p>"{fish.name} granted {neighbor.title}'s {wish_for(variety)}."</p>
+          <p>"{fish.name} granted {wish_of(neighbor, variety)}."</p>
         }
       }
     }

@@ -13,3 +13,4 @@
 .noticed { border-radius: var(--radius); outline: 1px solid var(--muted-foreground) }
 .verdict h2 { font-size: 1.7rem }
 .score strong { color: var(--gold); font: 3rem / 1 var(--font-heading) }
+.total strong { color: var(--gold); font: 1.6rem / 1 var(--font-heading) }

@@ -1,13 +1,15 @@
 // The walk round the village at summer's end.
 import widgets/tabs
-import ../rules/calendar { summers_end }
+import ../rules/calendar { Year, summers_end }
 import ../rules/fish { Fish, Pond, fish_in }
 import ../rules/neighbors { Neighbor }
 import ../rules/reckoning { Entry, Reckoning }
+import ../rules/record { Tally }
 import ../scene/scenery { Setting }
 import ../scene/stage { Resident }
 import ./grown { Hindsight, ThenAndNow }
 import ./pond { PondCanvas }
+import ./wishes { WishOutcomes }
 
 table setting_of(pond: Pond) -> Setting {
   :home                => :garden
@@ -35,7 +37,7 @@ table greeting(pond: Pond) -> Str {
   :neighbor(:bram)     => "“Never minded about the colors. Good eaters, every one.”"
 }
 
-pub view Tour(brood: List<Fish>, children: view()) {
+pub view Tour(brood: List<Fish>, year: Year, children: view()) {
   live reckoning = Reckoning(brood)
   live own_pond = @reckoning.kept()[0].fish.pond
   live ponds = [@own_pond] + Neighbor.all.map(neighbor => Pond.neighbor(neighbor))
@@ -91,7 +93,9 @@ pub view Tour(brood: List<Fish>, children: view()) {
       </tabs.Panel>
     </section>
     <aside aria-label="How it turned out">
-      <Verdict reckoning={@reckoning} on.visit={go_and_see(value)}/>
+      <Verdict reckoning={@reckoning} tally={Tally(year, brood)} on.visit={go_and_see(value)}>
+        <WishOutcomes brood={brood} year={year}/>
+      </Verdict>
       children()
     </aside>
     if @reckoning.ranking.find_where(entry => entry.id == @in_bowl) is some(place) {
@@ -108,14 +112,19 @@ table headline(best_kept: Int) -> Str {
   else  => "You saw through the bronze"
 }
 
-view Verdict(reckoning: Reckoning, on.visit: Entry) {
+view Verdict(reckoning: Reckoning, tally: Tally, children: view(), on.visit: Entry) {
   <section class="verdict">
     <h2>{headline(reckoning.best_kept())}</h2>
     <p class="score"><strong>"{reckoning.score()}"</strong> " points for your six"</p>
+    <p class="total">
+      "+ {tally.total - tally.points} for {tally.wishes.with_noun("wish", "wishes")}, a total of "
+      <strong>"{tally.total}"</strong>
+    </p>
     <p class="muted">
       "You kept {reckoning.best_kept()} of the brood's best six, who scored {reckoning.best_score()}."
     </p>
   </section>
+  children()
   if reckoning.got_away() is some(entry) {
     <section class="got-away">
       <h2>"The one that got away"</h2>

@@ -1,8 +1,10 @@
 import test_tabs { css, role, wait }
-import ../keeper { open_game, shade_on }
+import ../keeper { open_game, open_village, shade_on }
 import ../rules/genes { ever_changing }
 import ../rules/reckoning { scored_summer }
 import ../rules/summer { ids, with_fish }
+import ../rules/village { village_of }
+import ../rules/granting { with_wishes }
 import ./portrait { describe }
 
 with test_tabs
@@ -32,6 +34,7 @@ test "the verdict adds up the six, and shows the one that got away as it was and
   expect tab.texts(css(".verdict > *")) == [
     "A breeder's eye",
     "90 points for your six",
+    "+ 0 for 0 wishes, a total of 90",
     "You kept 5 of the brood's best six, who scored 115.",
   ]
   expect tab.texts(css(".got-away button")) == ["Fry 20 Scarlet 30 Left in week 1"]
@@ -105,4 +108,27 @@ test "each portrait on the tour, and each stop of the slider, is of the right we
     tab.type("Week", "{week}")
     expect tab.name_of(css(".bowl")) == describe(given.look(week))
   }
+}
+
+test "each summer's tour says which fish granted which wish, and adds 15 for each" {
+  set_time_limit(120s)
+  tab = open_village(village_of([
+    with_wishes(scored_summer(0), [:akane, :bram]),
+    with_wishes(scored_summer(0), [:whitlock], year: 2),
+  ]))
+  expect tab.texts(css(".total")) == ["+ 15 for 1 wish, a total of 105"]
+  expect tab.texts(css(".outcomes li"))[..2]
+    == ["Mrs. Akane's wish for an Ember lapsed.", "Fry 10 granted Dr. Whitlock's wish for a Frost."]
+
+  tab.type("Which summer", "Summer 1")
+  expect tab.texts(css(".score, .total"))
+    == ["90 points for your six", "+ 30 for 2 wishes, a total of 120"]
+  expect tab.texts(css(".outcomes li")) == [
+    "Fry 6 granted Mrs. Akane's wish for a Scarlet.",
+    "Dr. Whitlock's wish for a Snow lapsed.",
+    "Little Pia's wish for a Two-step lapsed.",
+    "Fry 7 granted Old Bram's wish for an Ember.",
+  ]
+  tab.click("Mrs. Akane (8)")
+  expect tab.texts(css(".grown li:has(.wished) .name")) == ["Fry 6"]
 }

@@ -1,7 +1,7 @@
 // What the neighbors wish for.
 import ../game
 import ../rules/calendar { Year }
-import ../rules/fish { is_granted }
+import ../rules/fish { Fish, is_granted }
 import ../rules/judging { Variety }
 import ../rules/neighbors { Neighbor }
 import ../rules/specimens { specimen }
@@ -35,6 +35,19 @@ view WishList(year: Year, note: view(Neighbor)) {
   </ul>
 }
 
-pub fn wish_for(variety: Variety) -> Text {
-  "wish for {if variety == :ember { "an" } else { "a" }} {variety.label}"
+pub view WishOutcomes(brood: List<Fish>, year: Year) {
+  <ul class="outcomes">
+    for neighbor in Neighbor.all {
+      wish = wish_of(neighbor, neighbor.wish(year))
+      if brood.first_where(fish => fish.granted_wish_of(neighbor)) is some(fish) {
+        <li>"{fish.name} granted {wish}."</li>
+      } else {
+        <li class="muted">"{wish} lapsed."</li>
+      }
+    }
+  </ul>
+}
+
+pub fn wish_of(neighbor: Neighbor, variety: Variety) -> Text {
+  "{neighbor.title}'s wish for {if variety == :ember { "an" } else { "a" }} {variety.label}"
 }

@@ -2,7 +2,7 @@ import test_tabs { css }
 import ../keeper { open_game, open_village, pass_week }
 import ../rules/summer { even_summer }
 import ../rules/village { village_in }
-import ../rules/wishes { make_clear, thinned_to }
+import ../rules/granting { make_clear, thinned_to }
 import ./portrait { describe }
 
 with test_tabs

@@ -1,5 +1,5 @@
 // Summers in which wishes are granted, or nearly are.
-import ./calendar { Week }
+import ./calendar { Week, Year }
 import ./fish { is_granted }
 import ./genes { nearly_clear, with_pigment }
 import ./judging { Variety, clear_variety }
@@ -42,6 +42,19 @@ pub fn make_clear(
   }
 
   panic("no pattern suits")
+}
+
+// A finished summer, as if the first fish in each of these neighbors' ponds had granted their wish.
+pub fn with_wishes(take summer: Summer, neighbors: [Neighbor], year: Year = 1) -> Summer {
+  for neighbor in neighbors {
+    id = summer.brood.find_where(it => it.pond == :neighbor(neighbor)) else panic("it has fish")
+    summer = with_fish(summer, id, fish => {
+      fish.genes.pattern = model_pattern(neighbor.wish(year))
+      fish.granted_wish = neighbor.wish(year)
+    })
+  }
+
+  summer
 }
 
 // Who took each fish that left in the week just ended, and for what wish.
