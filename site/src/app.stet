@@ -7,6 +7,7 @@ import ./rules/calendar { last_week }
 import ./views/garden { Garden }
 import ./views/guide { Guide }
 import ./views/lineage { Spawning }
+import ./views/record_book { RecordBook }
 import ./views/tools
 import ./views/tour { Tour }
 
@@ -44,6 +45,7 @@ view Year() {
   var shown = game.village.year()
   live this_year = game.village.year()
   var is_reading = false
+  var is_record_open = false
 
   task reset_tools { tools.reset() }
 
@@ -63,6 +65,7 @@ view Year() {
       </select>
     }
     <div class="row">
+      <button on.click={@is_record_open = true}><Icon name={icons.trophy}/>"Record"</button>
       <button on.click={@is_reading = true}><Icon name={icons.book_open}/>"Guide"</button>
       <button
         class="ghost icon"
@@ -75,6 +78,7 @@ view Year() {
     </div>
   </header>
   if @is_reading { <Guide on.close={@is_reading = false}/> }
+  if @is_record_open { <RecordBook on.close={@is_record_open = false}/> }
   if game.village.earlier_broods.get(@shown - 1) is some(brood) {
     <Tour key={@shown} brood={brood} year={@shown}>
       <button class="primary" on.click={@shown = @this_year}>"Back to this summer"</button>

@@ -78,6 +78,12 @@ pub fn Village.new(seed: Int) -> Village {
 
 pub fn Village.year(self) -> Year { @earlier_broods.size + 1 }
 
+pub fn Village.brood_of(self, year: Year) -> [Fish] {
+  require year <= @year()
+
+  if year == @year() { @summer.brood } else { @earlier_broods[year - 1] }
+}
+
 // `seen` is the summer that the keeper was looking at, which another tab may since have changed.
 pub fn Village.play(edit self, move: Move, seen: Summer) {
   claim never panics
