@@ -4,7 +4,7 @@ import widgets/toasts
 import ./rules/fish { Plan }
 import ./rules/growth { Food }
 import ./rules/summer { FishId }
-import ./rules/village { Move, Village }
+import ./rules/village { Move, Pick, Village }
 
 var first_village = Village(new_seed())
 live saved = storage.slot("comets", @first_village)
@@ -41,7 +41,7 @@ pub fn withdraw_offers() { play(:withdraw_offers) }
 
 pub fn end_week() { play(:end_week) }
 
-pub fn spawn(mother: FishId, father: FishId) { play(:spawn(mother, father, new_seed())) }
+pub fn spawn(mother: Pick, father: Pick) { play(:spawn(mother, father, new_seed())) }
 
 pub fn start_over() { @saved.set(Village(new_seed())) }
 

@@ -32,6 +32,10 @@ pub data Fish {
 
 pub fn Fish.is_home(self) -> Bool { @pond == :home }
 
+pub fn Fish.owner(self) -> Neighbor? {
+  if @pond is :neighbor(neighbor) { neighbor } else { none }
+}
+
 pub fn Fish.is_offered(self) -> Bool { @is_home() and @plan == :offer }
 
 pub fn Fish.granted_wish_of(self, neighbor: Neighbor) -> Bool {

@@ -7,6 +7,7 @@ import ./neighbors { Neighbor }
 import ./pattern { Pattern }
 import ./specimens { model_pattern }
 import ./summer { FishId, Summer, even_summer, ids, play_week, with_fish }
+import ./village { all_favors, village_in }
 
 // It's this week, and Fry 0 onward are the `count` at home. All have bronze until the summer's end.
 pub fn thinned_to(count: Int, week: Week) -> Summer {
@@ -75,7 +76,7 @@ test "the second caller's wish comes before the first caller's turn" {
   make_clear(edit summer, 1, :scarlet, length: 110, percent_red: 98)
   play_week(edit summer, [0, 1])
   expect last_gifts(summer) == ["0 to bram for ember", "1 to whitlock for a turn"]
-  expect granted(summer) == [:bram]
+  expect granted(summer) == [:bram] and all_favors(village_in(summer)) == [0, 0, 0, 1]
 }
 
 test "a fish that leaves with one patch of bronze grants nothing, then or later" {
@@ -137,5 +138,5 @@ test "two neighbors with the same wish choose in calling order" {
 test "a wish that has been granted takes no second fish" {
   summer = two_scarlets(:scarlet)
   expect last_gifts(summer) == ["0 to bram for scarlet", "1 to whitlock for a turn"]
-  expect granted(summer) == [:akane, :bram]
+  expect all_favors(village_in(summer, 3)) == [1, 0, 0, 1]
 }

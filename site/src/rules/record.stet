@@ -35,7 +35,11 @@ pub fn find_best(record: [Tally]) -> Int? {
   claim (result is none) == record.is_empty()
   claim if result is some(best) {
     0 <= best < record.size and every place, tally in record {
-      if place < best { tally.total < record[best].total } else { tally.total <= record[best].total }
+      if place < best {
+        tally.total < record[best].total
+      } else {
+        tally.total <= record[best].total
+      }
     }
   }
 

@@ -28,6 +28,8 @@ pub table Refusal | message: Str {
   too_many_kept   | "Only six can stay for the winter."
   too_young       | "They're too young to spawn."
   no_mate         | "It takes two."
+  none_of_yours   | "One parent has to be one of your six."
+  no_favor        | "Only a neighbor who owes you a favor will lend a fish."
   out_of_date     | "The game had moved on in another tab. Here it is as it stands."
 }
 

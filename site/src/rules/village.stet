@@ -2,15 +2,19 @@
 import json { Json }
 import random
 import ./calendar { Year, summers_end }
-import ./fish { Fish, Plan }
+import ./fish { Fish, Plan, is_granted }
 import ./genes { Genes }
 import ./growth { Food, room_for_adults }
 import ./hatching { Seeds }
+import ./neighbors { Neighbor }
 import ./summer {
   FishId, Refusal, Summer, are_same_fish, brood_size, is_possible_brood, moves_only_offers,
 }
 
-pub data Parent { name: Text, genes: Genes }
+pub data Parent { name: Text, genes: Genes, lender: Neighbor? = none }
+
+// One fish among all the village's. Ids and names are only unique within a brood.
+pub data Pick { year: Year, id: FishId }
 
 pub type Move =
   | feed(Food)
@@ -20,7 +24,7 @@ pub type Move =
   | offer_undecided
   | withdraw_offers
   | end_week
-  | spawn(mother: FishId, father: FishId, seed: Int)
+  | spawn(mother: Pick, father: Pick, seed: Int)
 
 spec fn Move.may_unmark(self, id: Int) -> Bool {
   match self {
@@ -35,12 +39,20 @@ pub type Village {
   pub readonly mother: Parent,
   pub readonly father: Parent,
   pub readonly earlier_broods: List<List<Fish>> = [],
+  // Who lent each parent that has ever been borrowed. What's owed is worked out, and isn't stored.
+  pub readonly lenders: List<Neighbor> = [],
 }
   claim every brood in @earlier_broods {
     is_possible_brood(brood, summers_end) and has_moved_out(brood)
   }
   claim if @earlier_broods.last() is some(brood) {
-    @mother.was_kept_from(brood) and @father.was_kept_from(brood) and @mother.name != @father.name
+    (@mother.was_kept_from(brood) and @father.was_kept_from(brood) and @mother.name != @father.name)
+      or (@mother.was_kept_from(brood) and @father.was_lent_last(@lenders))
+      or (@father.was_kept_from(brood) and @mother.was_lent_last(@lenders))
+  }
+  // Nobody has lent more parents than they've been granted wishes.
+  claim every neighbor in Neighbor.all {
+    loans(@lenders, neighbor) <= wishes_granted(@earlier_broods, @summer.brood, neighbor)
   }
   claim every method { keeps_every_fish(self, old self) }
   // Summer claims this of each step, but one move could take two: offer a fish, and end the week.
@@ -65,7 +77,27 @@ fn has_moved_out(brood: [Fish]) -> Bool {
 }
 
 fn Parent.was_kept_from(self, brood: [Fish]) -> Bool {
-  brood.any(fish => fish.pond == :millpond and fish.name == @name and fish.genes == @genes)
+  @lender is none
+    and brood.any(fish => fish.pond == :millpond and fish.name == @name and fish.genes == @genes)
+}
+
+fn Parent.was_lent_last(self, lenders: [Neighbor]) -> Bool {
+  @lender is not none and @lender == lenders.last()
+}
+
+fn wishes_granted(earlier_broods: [List<Fish>], brood: [Fish], neighbor: Neighbor) -> Int {
+  earlier_broods.count(earlier => is_granted(earlier, neighbor))
+    + if is_granted(brood, neighbor) { 1 } else { 0 }
+}
+
+fn loans(lenders: [Neighbor], neighbor: Neighbor) -> Int {
+  lenders.count(lender => lender == neighbor)
+}
+
+pub fn Village.favors(self, neighbor: Neighbor) -> Int {
+  claim result >= 0
+
+  wishes_granted(@earlier_broods, @summer.brood, neighbor) - loans(@lenders, neighbor)
 }
 
 // The first spawn is a present from a breeder far away, who keeps its parents.
@@ -83,6 +115,8 @@ pub fn Village.brood_of(self, year: Year) -> [Fish] {
 
   if year == @year() { @summer.brood } else { @earlier_broods[year - 1] }
 }
+
+pub fn Village.fish(self, pick: Pick) -> Fish { @brood_of(pick.year)[pick.id] }
 
 // `seen` is the summer that the keeper was looking at, which another tab may since have changed.
 pub fn Village.play(edit self, move: Move, seen: Summer) {
@@ -111,34 +145,59 @@ pub fn Village.play(edit self, move: Move, seen: Summer) {
   }
 }
 
-// Begins the next summer with the young of two of the keeper's six.
-pub fn Village.spawn(edit self, mother: FishId, father: FishId, seed: Int) {
-  spec grown = old @summer.brood
+spec fn Village.is_on_hand(self, fish: Fish) -> Bool {
+  fish.pond == :home or (fish.pond is :neighbor(neighbor) and @favors(neighbor) > 0)
+}
+
+// Begins the next summer with the young of two of the keeper's six, or of one and a borrowed fish.
+pub fn Village.spawn(edit self, mother: Pick, father: Pick, seed: Int) {
+  spec before = old self
   claim never panics
   claim succeeds
-    == (old @summer.is_over()
+    == (before.summer.is_over()
       and mother != father
-      and grown[mother].is_home()
-      and grown[father].is_home())
+      and max(mother.year, father.year) <= before.year()
+      and (before.fish(mother).is_home() or before.fish(father).is_home())
+      and before.is_on_hand(before.fish(mother))
+      and before.is_on_hand(before.fish(father)))
   claim if fails { identical(self, old self) }
-  claim if succeeds { @earlier_broods == old @earlier_broods + [moved_out(grown)] }
+  claim if succeeds {
+    @earlier_broods == old @earlier_broods + [moved_out(before.summer.brood)]
+  }
+
   claim if succeeds { @summer.home_count() == brood_size }
 
   // The young are those of the two that were chosen, and so are the portraits of their parents.
   claim if succeeds {
-    @summer == Summer.hatch(grown[mother].genes, grown[father].genes, Seeds(seed))
-      and @mother == Parent { name: grown[mother].name, genes: grown[mother].genes }
-      and @father == Parent { name: grown[father].name, genes: grown[father].genes }
+    @summer == Summer.hatch(before.fish(mother).genes, before.fish(father).genes, Seeds(seed))
+      and @mother == as_parent(before.fish(mother))
+      and @father == as_parent(before.fish(father))
   }
 
   if not @summer.is_over() { fail Refusal.too_young }
-  (first, second) = (@summer.brood[mother], @summer.brood[father])
-  if not first.is_home() or not second.is_home() { fail Refusal.given_away }
-  if mother == father { fail Refusal.no_mate }
+  if mother == father or max(mother.year, father.year) > @year() { fail Refusal.no_mate }
+  (first, second) = (@fish(mother), @fish(father))
+  if not first.is_home() and not second.is_home() { fail Refusal.none_of_yours }
+  mates_pond = if first.is_home() { second.pond } else { first.pond }
+  match mates_pond {
+    :home => {}
+    :neighbor(lender) if @favors(lender) > 0 => @lenders.push(lender)
+    else => fail Refusal.no_favor
+  }
+
   @earlier_broods.push(moved_out(@summer.brood))
-  @mother = Parent { name: first.name, genes: first.genes }
-  @father = Parent { name: second.name, genes: second.genes }
+  @mother = as_parent(first)
+  @father = as_parent(second)
   @summer = Summer.hatch(@mother.genes, @father.genes, Seeds(seed))
+}
+
+fn as_parent(fish: Fish) -> Parent {
+  claim result.name == fish.name and result.genes == fish.genes
+  claim every neighbor: Neighbor {
+    (result.lender == neighbor) == (fish.pond == :neighbor(neighbor))
+  }
+
+  Parent { name: fish.name, genes: fish.genes, lender: fish.owner() }
 }
 
 fn moved_out(brood: [Fish]) -> List<Fish> {

@@ -1,4 +1,5 @@
 import ./fish { Inspection, fish_in }
+import ./granting { with_wishes }
 import ./growth { Food }
 import ./reckoning { scored_summer }
 import ./summer { even_summer, ids, play_week, with_fish }
@@ -12,19 +13,25 @@ pub fn village_in(summer: Summer, year: Year = 1) -> Village {
 pub fn village_of(summers: [Summer]) -> Village {
   var village = Village(1)
   for past, summer in summers {
-    if past > 0 { village.spawn(0, 1, 9) }
+    if past > 0 { breed(edit village, 0, 1, 9) }
     village = Village { ..village, summer }
   }
 
   village
 }
 
-test "only two different grown fish of the keeper's own can spawn" {
+// Spawns two fish of this summer's brood.
+fn breed(edit village: Village, mother: FishId, father: FishId, seed: Int) {
+  year = village.year()
+  village.spawn(Pick { year, id: mother }, Pick { year, id: father }, seed)
+}
+
+test "with no favors, only two different grown fish of the keeper's own can spawn" {
   var young = village_in(even_summer()), grown = village_in(scored_summer(0))
-  expect young.spawn(0, 1, 9) fails Refusal.too_young
-  expect grown.spawn(0, 20, 9) fails Refusal.given_away
-  expect grown.spawn(3, 3, 9) fails Refusal.no_mate
-  grown.spawn(3, 4, 9)
+  expect breed(edit young, 0, 1, 9) fails Refusal.too_young
+  expect breed(edit grown, 0, 20, 9) fails Refusal.no_favor
+  expect breed(edit grown, 3, 3, 9) fails Refusal.no_mate
+  breed(edit grown, 3, 4, 9)
   expect grown.year() == 2 and grown.summer.week == 1
   expect fish_in(grown.earlier_broods[0], :millpond).map(fish => fish.id) == ids(0, 6)
   expect json.decode<Village>(json.encode(grown)) == grown
@@ -33,8 +40,48 @@ test "only two different grown fish of the keeper's own can spawn" {
 test "the young take their pace from both of the chosen parents" {
   summer = with_fish(scored_summer(0), 2, fish => fish.genes.pace = 180)
   var village = village_in(with_fish(summer, 5, fish => fish.genes.pace = 130))
-  village.spawn(2, 5, each(0..5))
+  breed(edit village, 2, 5, each(0..5))
   expect 147 <= village.summer.brood.sum(fish => fish.genes.pace) / 40 <= 163
+}
+
+// These are Mrs. Akane's, Dr. Whitlock's, Little Pia's and Old Bram's.
+pub fn all_favors(village: Village) -> List<Int> { Neighbor.all.map(it => village.favors(it)) }
+
+// It's the end of summer 2. Little Pia owes a favor from summer 1, when she took a Kite. One of the
+// keeper's six is a Kite too.
+pub fn two_kites() -> Village {
+  first = with_fish(with_wishes(scored_summer(0), [:pia]), 11, fish => fish.name = "Kite")
+  village_of([first, with_fish(scored_summer(0), 2, fish => fish.name = "Kite")])
+}
+
+const her_kite = Pick { year: 1, id: 11 }
+const my_kite = Pick { year: 2, id: 2 }
+
+test "a borrowed parent spends a favor, and stays in its pond" {
+  var village = two_kites()
+  before = copy village
+  (mother, father) = each((her_kite, my_kite), (my_kite, her_kite))
+  village.spawn(mother, father, 9)
+  expect all_favors(before) == [0, 0, 1, 0] and all_favors(village) == [0, 0, 0, 0]
+  expect village.earlier_broods[0] == before.earlier_broods[0]
+  expect fish_in(village.earlier_broods[1], :millpond).map(fish => fish.id) == ids(0, 6)
+  lent = if mother == her_kite { village.mother } else { village.father }
+  expect lent == Parent { name: "Kite", genes: before.earlier_broods[0][11].genes, lender: :pia }
+  expect json.decode<Village>(json.encode(village)) == village
+}
+
+test "nothing hatches from two borrowed fish, the millpond, or a neighbor who owes nothing" {
+  var village = village_of([1, 2].map(year => with_wishes(scored_summer(0), [:pia, :bram], year)))
+  (brams, akanes) = (Pick { year: 2, id: 20 }, Pick { year: 1, id: 6 })
+  expect village.spawn(her_kite, brams, 9) fails Refusal.none_of_yours
+  expect village.spawn(her_kite, Pick { year: 2, id: 11 }, 9) fails Refusal.none_of_yours
+  expect village.spawn(her_kite, Pick { year: 1, id: 2 }, 9) fails Refusal.none_of_yours
+  expect village.spawn(my_kite, Pick { year: 1, id: 2 }, 9) fails Refusal.no_favor
+  expect village.spawn(akanes, my_kite, 9) fails Refusal.no_favor
+  expect village.spawn(my_kite, Pick { year: 3, id: 11 }, 9) fails Refusal.no_mate
+  expect all_favors(village) == [0, 0, 2, 2]
+  village.spawn(my_kite, brams, 9)
+  expect all_favors(village) == [0, 0, 2, 1]
 }
 
 // A saved game with none of the rules, as someone might edit it by hand.
@@ -43,6 +90,7 @@ pub data Save {
   mother: Parent,
   father: Parent,
   earlier_broods: List<List<Fish>>,
+  lenders: List<Neighbor>,
 }
 
 pub data SavedSummer { brood: List<Fish>, week: Int, meals: List<Food> }
@@ -52,7 +100,7 @@ pub Save is Json
 // week 2.
 pub fn edited_save(change: fn(edit Save)) -> Text {
   var village = village_in(scored_summer(0))
-  village.spawn(3, 4, 9)
+  breed(edit village, 3, 4, 9)
   for id in 0..6 { village.summer.inspect(id) }
   for week in 1..5 {
     play_week(edit village.summer, ids(6, if week == 2 { 12 } else { 6 }))
@@ -136,5 +184,15 @@ test "in a saved brood, only a neighbor's fish has granted a wish, and only one 
   expect not is_believed(it => it.summer.brood[20].granted_wish = :ember)
   expect not is_believed(it => {
     for id in 6..9 { it.summer.brood[id].granted_wish = :ember }
+  })
+}
+
+test "in a saved game, each loan has a wish behind it, and a lent parent has a loan" {
+  expect not is_believed(it => it.lenders = [:bram])
+  expect not is_believed(it => it.mother.lender = :bram)
+  expect is_believed(it => {
+    it.earlier_broods[0][20].granted_wish = :ember
+    it.lenders = [:bram]
+    it.mother = as_parent(it.earlier_broods[0][20])
   })
 }

@@ -4,6 +4,7 @@ import ../rules/calendar { summers_end }
 import ../rules/fish { fish_in }
 import ../rules/genes { Genes }
 import ../rules/look { Look }
+import ../rules/village { Pick }
 import ./portrait { Portrait }
 
 pub view Parents() {
@@ -18,13 +19,13 @@ pub view Parents() {
 }
 
 pub view Spawning() {
-  var chosen: List<Int> = []
+  var chosen: List<Pick> = []
 
   // A third choice takes the place of the first.
-  fn choose(id: Int) {
-    if @chosen.has(id) { return @chosen.retain(other => other != id) }
+  fn choose(pick: Pick) {
+    if @chosen.has(pick) { return @chosen.retain(other => other != pick) }
     if @chosen.size == 2 { _ = @chosen.remove(0) }
-    @chosen.push(id)
+    @chosen.push(pick)
   }
 
   <section>
@@ -34,11 +35,12 @@ pub view Spawning() {
     </p>
     <div class="pairing">
       for fish in fish_in(game.summer.brood, :home) {
+        pick = Pick { year: game.year, id: fish.id }
         <button
           class="plain"
           aria-label="Breed {fish.name}"
-          aria-pressed={@chosen.has(fish.id)}
-          on.click={choose(fish.id)}
+          aria-pressed={@chosen.has(pick)}
+          on.click={choose(pick)}
         >
           <Breeder name={fish.name} genes={fish.genes}/>
         </button>
