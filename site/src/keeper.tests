@@ -29,8 +29,10 @@ pub fn save_unheard(tab: BrowserTab, summer: Summer) {
   tab.store(:local, "comets", json.encode(village_in(summer)), is_heard: false)
 }
 
-pub fn saved_summer(tab: BrowserTab) -> Summer {
-  json.decode<Village>(tab.stored(:local, "comets") else panic("nothing is saved")).summer
+pub fn saved_summer(tab: BrowserTab) -> Summer { saved_village(tab).summer }
+
+pub fn saved_village(tab: BrowserTab) -> Village {
+  json.decode<Village>(tab.stored(:local, "comets") else panic("nothing is saved"))
 }
 
 // The shade that a canvas shows at a point, which is given in fractions of its width and height.

@@ -1,8 +1,11 @@
+import json
 import test_tabs { css, role }
-import ../keeper { open_game, saved_summer, shade_on }
+import ../keeper { open_game, open_village, saved_summer, saved_village, shade_on }
 import ../rules/genes { made_plain }
+import ../rules/granting { with_wishes }
 import ../rules/reckoning { scored_summer }
 import ../rules/summer { with_fish }
+import ../rules/village { Village, all_favors, two_kites }
 
 with test_tabs
 
@@ -27,11 +30,86 @@ test "the last two fish chosen are next summer's parents, and last year's ponds 
   expect tab.texts(css(".roster .name")) == saved_summer(tab).brood.map(fish => fish.name)
 }
 
-test "a parent's card says when its bronze had gone" {
+test "a candidate's card says how it was judged, and when its bronze had gone" {
   set_time_limit(120s)
   summer = with_fish(scored_summer(0), 0, fish => fish.genes.pace = 180)
 
   // This fish has cleared a depth of 1,260 by the fifth week, and some of its pigment is deeper.
   expect summer.brood[0].look(5).count(:bronze) > 0
-  expect open_game(summer).texts(css(".pairing small"))[0] == "Clear by week 6"
+  expect open_game(summer).texts(css(".pairing small"))[..4]
+    == ["Snow", "15 points", "120 mm, tail 50%", "Clear by week 6"]
+}
+
+test "Little Pia lends her Kite to pair with mine, and only hatching spends her favor" {
+  set_time_limit(180s)
+  tab = open_village(two_kites())
+  for is_hatching in [false, true] {
+    expect tab.texts(css(".wishes div")) == [
+      "Mrs. Akane: Scarlet Owes no favors",
+      "Dr. Whitlock: Red cap Owes no favors",
+      "Little Pia: Frost Owes 1 favor",
+      "Old Bram: Scarlet Owes no favors",
+    ]
+    tab.click("Borrow a parent")
+    expect tab.texts(css(".borrowing [role=tab]")) == ["Little Pia"]
+    tab.type("Hatched in", "Summer 1")
+    tab.click("Breed Kite, Little Pia's, of summer 1")
+    tab.click("Breed Kite")
+    expect tab.texts(css(".pairing button:last-child small"))[..3]
+      == ["Two-step", "38 points", "100 mm, tail 50%"]
+    expect tab.is_visible("Hatching spends one of Little Pia's favors.")
+    if is_hatching { tab.click("Hatch forty more") } else { tab.reload() }
+  }
+
+  names = tab.texts(css(".roster .name"))
+  tab.reload()
+  expect names.size == 40 and tab.texts(css(".roster .name")) == names
+  expect tab.texts(css(".parents span, .parents .lender")) == ["Kite", "Lent by Little Pia", "Kite"]
+  expect tab.texts(css(".wishes small"))[2] == "Open · Calls this week · Owes no favors"
+  tab.type("Which summer", "Summer 2")
+  expect tab.is_visible("The millpond (6)") and tab.texts(css(".grown .name")).has("Kite")
+  tab.type("Which summer", "Summer 1")
+  tab.click("Little Pia (8)")
+  expect tab.texts(css(".grown .name")).has("Kite")
+}
+
+test "by keyboard and on a phone, a second borrowed fish takes the place of the first" {
+  set_time_limit(180s)
+  tab = open_game(with_wishes(scored_summer(25), [:akane, :whitlock, :pia, :bram]))
+  tab.resize(320, 740)
+  tab.press_in("Breed Fry 0", "enter")
+  tab.press_in("Borrow a parent", "enter")
+  expect not tab.overflows_horizontally(css(".borrowing"))
+  for key in ["tab", "right", "tab", "tab", "enter"] { tab.press(key) }
+  expect tab.texts(css(".pairing [aria-pressed=true] span")) == ["Fry 0", "Fry 10"]
+
+  expect tab.is_focused("Borrow a parent")
+  for key in ["enter", "tab", "end", "tab", "tab", "enter"] { tab.press(key) }
+  expect tab.texts(css(".pairing [aria-pressed=true] span")) == ["Fry 0", "Fry 7"]
+  expect not tab.overflows_horizontally(css("html"))
+  for key in ["tab", "enter"] { tab.press(key) }
+  expect all_favors(saved_village(tab)) == [1, 1, 1, 0]
+}
+
+test "two tabs can't spend one favor twice" {
+  set_time_limit(180s)
+  var village = two_kites()
+  tab = open_village(village)
+  for step in ["Breed Kite", "Borrow a parent", "Breed Fry 13, Little Pia's, of summer 2"] {
+    tab.click(step)
+  }
+
+  village.spawn(Pick { year: 1, id: 11 }, Pick { year: 2, id: 0 }, 9)
+  tab.store(:local, "comets", json.encode(village), is_heard: false)
+  tab.click("Hatch forty more")
+  expect tab.is_visible("The game had moved on in another tab. Here it is as it stands.")
+  expect saved_village(tab) == village and tab.is_visible("Week 1 of 10")
+}
+
+test "a tab that's choosing a fish to borrow follows another that starts over" {
+  set_time_limit(120s)
+  tab = open_village(two_kites())
+  for step in ["Breed Kite", "Borrow a parent"] { tab.click(step) }
+  tab.store(:local, "comets", json.encode(Village(5)))
+  expect tab.is_visible("Week 1 of 10") and tab.count(role(:dialog)) == 0
 }

@@ -15,9 +15,21 @@ pub view Wishes() {
         week = neighbor.next_call(game.summer.week)
         if is_granted(game.summer.brood, neighbor) { <b>"Granted"</b> } else { "Open" }
         if week == game.summer.week { " · Calls this week" } else { " · Calls in week {week}" }
+        " · {debt(neighbor)}"
       }
     </WishList>
   </section>
+}
+
+pub view NextWishes() {
+  <WishList year={game.year + 1}>
+    view note(neighbor) { {debt(neighbor)} }
+  </WishList>
+}
+
+fn debt(neighbor: Neighbor) -> Text {
+  favors = game.village.favors(neighbor)
+  if favors == 0 { "Owes no favors" } else { "Owes {favors.with_noun("favor", "favors")}" }
 }
 
 view WishList(year: Year, note: view(Neighbor)) {

@@ -1,8 +1,9 @@
 import test_tabs { css }
 import ../keeper { open_game, open_village, pass_week }
 import ../rules/summer { even_summer }
-import ../rules/village { village_in }
-import ../rules/granting { make_clear, thinned_to }
+import ../rules/village { village_in, village_of }
+import ../rules/granting { make_clear, thinned_to, with_wishes }
+import ../rules/reckoning { scored_summer }
 import ./portrait { describe }
 
 with test_tabs
@@ -11,10 +12,10 @@ test "a new game shows four open wishes, each with its picture and the next call
   set_time_limit(120s)
   tab = open_game(even_summer())
   expect tab.texts(css(".wishes div")) == [
-    "Mrs. Akane: Scarlet Open · Calls in week 2",
-    "Dr. Whitlock: Snow Open · Calls in week 2",
-    "Little Pia: Two-step Open · Calls this week",
-    "Old Bram: Ember Open · Calls this week",
+    "Mrs. Akane: Scarlet Open · Calls in week 2 · Owes no favors",
+    "Dr. Whitlock: Snow Open · Calls in week 2 · Owes no favors",
+    "Little Pia: Two-step Open · Calls this week · Owes no favors",
+    "Old Bram: Ember Open · Calls this week · Owes no favors",
   ]
   for place, variety in [Variety.scarlet, Variety.snow, Variety.two_step, Variety.ember] {
     picture = css(".wishes li:nth-child({place + 1}) canvas")
@@ -35,7 +36,23 @@ test "the forecast expects this summer's wish, and the news says which fish gran
   expect tab.texts(css(".news p"))
     == ["Old Bram took Fry 6.", "Fry 6 granted Old Bram's wish for a Snow.", "You have 6 left."]
   expect tab.texts(css(".wishes div"))[2..] == [
-    "Little Pia: Stepping stones Open · Calls this week",
-    "Old Bram: Snow Granted · Calls this week",
+    "Little Pia: Stepping stones Open · Calls this week · Owes no favors",
+    "Old Bram: Snow Granted · Calls this week · Owes 1 favor",
+  ]
+}
+
+test "the first summer's wishes are open again in the fourth, and its favors have kept" {
+  set_time_limit(120s)
+  tab = open_village(village_of([
+    with_wishes(scored_summer(0), Neighbor.all),
+    scored_summer(0),
+    with_wishes(scored_summer(0), [:pia], year: 3),
+    even_summer(),
+  ]))
+  expect tab.texts(css(".wishes div")) == [
+    "Mrs. Akane: Scarlet Open · Calls in week 2 · Owes 1 favor",
+    "Dr. Whitlock: Snow Open · Calls in week 2 · Owes 1 favor",
+    "Little Pia: Two-step Open · Calls this week · Owes 2 favors",
+    "Old Bram: Ember Open · Calls this week · Owes 1 favor",
   ]
 }
