@@ -14,9 +14,9 @@ pub view Chores() {
     <News/>
     <Feeding/>
     <Looking/>
-    <Wishes/>
     <Giving/>
     <WeeksEnd/>
+    <Wishes/>
     <Parents/>
   </aside>
 }

@@ -61,5 +61,13 @@ pub view WishOutcomes(brood: List<Fish>, year: Year) {
 }
 
 pub fn wish_of(neighbor: Neighbor, variety: Variety) -> Text {
-  "{neighbor.title}'s wish for {if variety == :ember { "an" } else { "a" }} {variety.label}"
+  "{neighbor.title}'s wish for {article(variety)}{variety.label}"
 }
+
+table article(variety: Variety) -> Str {
+  :ember           => "an "
+  :stepping_stones => ""
+  else             => "a "
+}
+
+expect wish_of(:pia, :stepping_stones) == "Little Pia's wish for Stepping stones"
