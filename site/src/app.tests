@@ -138,12 +138,17 @@ test "whatever was saved, the page says that it's lost just when it has been rep
   if was_replaced { expect tab.stored(:local, "comets.unread") == text }
 }
 
-test "the guide shows what each pattern is worth" {
+test "the guide shows what each pattern is worth, and explains the wishes" {
   set_time_limit(120s)
   tab = open_game(even_summer())
   tab.click("Guide")
   expect tab.texts(css(".varieties strong"))[..3]
     == ["Red cap, 50", "Stepping stones, 45", "Two-step, 38"]
+  expect tab.texts(css(".lore strong"))[3..] == [
+    "Only a clear fish will do.",
+    "Wishes come first.",
+    "Each wish earns 15 points and a favor.",
+  ]
   tab.click("Close")
   expect tab.count(role(:dialog)) == 0
 }

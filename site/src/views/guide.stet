@@ -1,5 +1,6 @@
 import widgets/dialog
 import ../rules/judging { Variety }
+import ../rules/record { points_a_wish }
 import ../rules/specimens { specimen }
 import ./portrait { Portrait }
 
@@ -24,6 +25,27 @@ pub view Guide(on.close) {
         <strong>"The neighbors can't peek. "</strong>
         "They take turns choosing from what you offer, by how it looks that day. Any they pass over "
         "stay with you, and you can offer them again."
+      </p>
+    </div>
+    <h3>"Wishes and favors"</h3>
+    <div class="lore">
+      <p>
+        <strong>"Only a clear fish will do. "</strong>
+        "Each summer, each neighbor wishes for one variety, and the wishes repeat every three summers. "
+        "A fish is clear once it has no bronze left, and the bowl then names its variety. One that "
+        "leaves with any bronze grants nothing. Open wishes lapse at summer's end."
+      </p>
+      <p>
+        <strong>"Wishes come first. "</strong>
+        "Offer the fish in a week when that neighbor calls. In calling order, each caller whose wish is "
+        "open takes their favorite of that variety, and then the usual turns begin. Both kinds of gift "
+        "count toward the week's limit, and you're always left six."
+      </p>
+      <p>
+        <strong>"Each wish earns {points_a_wish} points and a favor. "</strong>
+        "The points go in the summer's total, which the Record keeps. A favor lasts until you spend it, "
+        "by hatching a brood from one of your six and any fish, of any summer, in that neighbor's pond. "
+        "The borrowed fish stays there."
       </p>
     </div>
     <h3>"What the judges look for"</h3>
