@@ -1,8 +1,10 @@
+import json
 import test_tabs { css, open_blank_tab, open_tab, role, wait }
-import ./keeper { open_game, open_saved, pass_week, saved_summer }
+import ./keeper { open_game, open_saved, open_village, pass_week, saved_summer }
+import ./rules/granting { make_clear, thinned_to }
 import ./rules/reckoning { scored_summer }
-import ./rules/summer { even_summer, ids, play_week }
-import ./rules/village { edited_save }
+import ./rules/summer { even_summer, ids, play_week, play_wishless_week }
+import ./rules/village { edited_save, two_kites, village_in }
 
 with test_tabs
 
@@ -112,6 +114,38 @@ test "a saved game with no meals, or with giant fish, gives way to one that can 
   expect tab.is_visible("Week 2 of 10")
 }
 
+test "a game from before there were wishes carries on, with none granted" {
+  set_time_limit(120s)
+  var summer = thinned_to(10, 7)
+  for id in 0..4 { make_clear(edit summer, id, :ember) }
+  summer.inspect(2)
+  summer.set_plan(2, :keep)
+  for _ in 7..9 { play_wishless_week(edit summer, [0, 1]) }
+  summer.set_plan(4, :offer)
+  expect summer.brood[1].pond == :neighbor(:akane)
+  old_save = json.encode(village_in(summer, 2)).replace(`,"lenders":[]`, "")
+  expect not old_save.contains("lender") and not old_save.contains("wish")
+
+  tab = open_saved(old_save)
+  expect tab.is_visible("Week 9 of 10") and saved_summer(tab) == summer
+  expect tab.texts(css(".roster .name")) == ids(2, 10).map(id => "Fry {id}")
+  expect tab.texts(css(".plan-keep, .plan-offer")) == ["★ wk 7 Fry 2 Ember", "➜ ? Fry 4"]
+  expect tab.texts(css(".wishes div")) == [
+    "Mrs. Akane: Ember Open · Calls in week 10 · Owes no favors",
+    "Dr. Whitlock: Frost Open · Calls in week 10 · Owes no favors",
+    "Little Pia: Stepping stones Open · Calls this week · Owes no favors",
+    "Old Bram: Snow Open · Calls this week · Owes no favors",
+  ]
+  tab.click("Record")
+  expect tab.texts(css(".record tbody tr")) == ["1 90 0 Best 90"]
+  tab.click("Close")
+
+  // Her wish can still be granted.
+  pass_week(tab)
+  for step in ["Offer", "Fry 3", "Feed flakes", "End the summer"] { tab.click(step) }
+  expect tab.is_visible("Fry 3 granted Mrs. Akane's wish for an Ember.")
+}
+
 const lost_game = "Your saved game couldn't be read. It has been set aside, and this is a new one."
 
 test "a keeper whose saved game can't be read is told so, even after looking away" {
@@ -196,4 +230,11 @@ test "a whole summer, played on a phone, ends at the top with the six that were 
 test "clicking about at random breaks nothing" {
   set_time_limit(180s)
   open_game(each(even_summer(), scored_summer(25))).run_random_steps(25)
+}
+
+test "clicking about at random, with a fish to borrow, breaks nothing" {
+  set_time_limit(180s)
+  tab = open_village(two_kites())
+  tab.click("Borrow a parent")
+  tab.run_random_steps(25)
 }
