@@ -13,6 +13,7 @@ pub table Neighbor | title: Str     | taste: Str {
 // Two neighbors call each week, and all four in the last. They choose in this order.
 pub fn callers(week: Week) -> List<Neighbor> {
   claim result.size >= 2
+  claim every turn, caller in result { not result[..turn].has(caller) }
 
   if week >= last_week { return [:whitlock, :akane, :pia, :bram] }
   match week % 4 {
@@ -91,10 +92,15 @@ fn Neighbor.favorite(self, pail: [Look?]) -> Int? {
 
 // The pail, with only the clear fish of one variety left in it.
 fn only(variety: Variety, pail: [Look?]) -> List<Look?> {
+  claim never panics
+  claim result.size == pail.size and every place, offer in pail {
+    result[place] == if is_clearly(variety, offer) { offer } else { none }
+  }
+
   pail.map(offer => if is_clearly(variety, offer) { offer } else { none })
 }
 
-pub fn is_clearly(variety: Variety, offer: Look?) -> Bool {
+fn is_clearly(variety: Variety, offer: Look?) -> Bool {
   offer is some(look) and clear_variety(look) == variety
 }
 
@@ -109,8 +115,21 @@ fn grant_wishes(
   year: Year,
   wishing: [Neighbor],
 ) -> List<Gift?> {
+  claim is_rest(pail, old pail, result) and filled(result) <= limit
+  claim filled(result) + filled(pail) == filled(old pail)
+  claim every outcome in result { outcome is none or is_wished(outcome) }
+  claim are_fair_wishes(result, old pail, callers(week), year, wishing)
+  claim filled(result) == limit or misses_no_wish(result, old pail, callers(week), year, wishing)
+
+  visitors = callers(week)
   var gifts: List<Gift?> = List.filled(pail.size, none)
-  for visitor in callers(week) {
+  for turn, visitor in visitors {
+    invariant is_rest(pail, old pail, gifts) and filled(gifts) <= limit
+    invariant filled(gifts) + filled(pail) == filled(old pail)
+    invariant every outcome in gifts { outcome is none or is_wished(outcome) }
+    invariant are_fair_wishes(gifts, old pail, visitors[..turn], year, wishing)
+    invariant misses_no_wish(gifts, old pail, visitors[..turn], year, wishing)
+
     if filled(gifts) == limit { break }
     if not wishing.has(visitor) { continue }
     place = visitor.favorite(only(visitor.wish(year), pail)) else continue
@@ -147,16 +166,23 @@ pub fn share_out(
     }
   }
 
+  claim are_fair_wishes(result, old pail, callers(week), year, wishing)
+
+  // A wish that could have been granted is only missed if other wishes used up the limit.
+  claim misses_no_wish(result, old pail, callers(week), year, wishing)
+    or (filled(result) == limit
+      and every outcome in result { outcome is none or is_wished(outcome) })
+
   visitors = callers(week)
   var gifts = grant_wishes(edit pail, week, limit, year, wishing)
+  spec granted = gifts
   turns = limit - filled(gifts)
   for turn in 0..turns {
+    invariant is_rest(pail, old pail, gifts)
+    invariant filled(gifts) == filled(granted) + turn
+    invariant filled(gifts) + filled(pail) == filled(old pail)
     invariant every at, outcome in gifts {
-      if outcome is none {
-        pail[at] == (old pail)[at]
-      } else {
-        pail[at] is none and (old pail)[at] is not none
-      }
+      outcome == granted[at] or (turn > 0 and granted[at] is none and not is_wished(outcome))
     }
 
     visitor = visitors[turn % visitors.size]
@@ -166,6 +192,63 @@ pub fn share_out(
   }
 
   gifts
+}
+
+// `pail` is what's left of `full`, once the gifts have been taken out of it.
+spec fn is_rest(pail: [Look?], full: [Look?], gifts: [Gift?]) -> Bool {
+  pail.size == full.size and gifts.size == full.size and every at, outcome in gifts {
+    if outcome is none { pail[at] == full[at] } else { pail[at] is none and full[at] is not none }
+  }
+}
+
+spec fn is_wished(outcome: Gift?) -> Bool { outcome is some(gift) and gift.wish is not none }
+
+pub spec fn Neighbor.gets_wish(self, outcome: Gift?) -> Bool {
+  outcome is some(gift) and gift.wish is not none and gift.taker == self
+}
+
+// Only a visitor's open wish is granted, and by just one fish. That's a clear one of the right
+// variety, and any such fish that they'd have liked better went for another's wish.
+spec fn are_fair_wishes(
+  gifts: [Gift?],
+  pail: [Look?],
+  visitors: [Neighbor],
+  year: Year,
+  wishing: [Neighbor],
+) -> Bool {
+  gifts.size == pail.size and every place, outcome in gifts {
+    if outcome is some(gift) and gift.wish is some(variety) {
+      visitors.has(gift.taker)
+        and wishing.has(gift.taker)
+        and variety == gift.taker.wish(year)
+        and is_clearly(variety, pail[place])
+        and (every other in 0..gifts.size {
+          other == place or not gift.taker.gets_wish(gifts[other])
+        })
+        and every other, offer in pail {
+          if is_clearly(variety, offer) and not is_wished(gifts[other]) {
+            gift.taker.is_content(pail[place], offer)
+          }
+        }
+    }
+  }
+}
+
+// A visitor's wish stays open only if every fish that would grant it went for another's wish.
+spec fn misses_no_wish(
+  gifts: [Gift?],
+  pail: [Look?],
+  visitors: [Neighbor],
+  year: Year,
+  wishing: [Neighbor],
+) -> Bool {
+  gifts.size == pail.size and every visitor in visitors {
+    if wishing.has(visitor) and gifts.count(outcome => visitor.gets_wish(outcome)) == 0 {
+      every place, offer in pail {
+        is_wished(gifts[place]) or not is_clearly(visitor.wish(year), offer)
+      }
+    }
+  }
 }
 
 spec fn Neighbor.is_content(self, taken: Look?, left: Look?) -> Bool {

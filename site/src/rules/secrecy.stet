@@ -46,8 +46,16 @@ pub proof fn forecasts_tell_nothing_hidden(one: Summer, other: Summer, food: Foo
   claim one.crowding(food, year) == other.crowding(food, year)
   claim one.obstacle() == other.obstacle() and one.most_gifts() == other.most_gifts()
   claim one.inspections_left() == other.inspections_left()
+  claim one.wishing() == other.wishing()
 
   prove one.pail() == other.pail()
+  prove every neighbor: Neighbor {
+    is_granted(one.brood, neighbor) == is_granted(other.brood, neighbor)
+  }
+
+  prove one.wishing() == other.wishing()
+  prove one.most_gifts() == other.most_gifts()
+  prove one.gifts(year) == other.gifts(year)
   prove one.staying_lengths(year) == other.staying_lengths(year)
 }
 

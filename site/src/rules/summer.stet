@@ -5,6 +5,7 @@ import ./fish { Fish, Inspection, Plan, Pond, is_granted }
 import ./genes { Genes }
 import ./growth { Food, room_for_adults }
 import ./hatching { Seeds, hatchling }
+import ./judging { clear_variety }
 import ./look { Look }
 import ./names
 import ./neighbors { Gift, Neighbor, filled }
@@ -48,6 +49,7 @@ pub type Summer {
   // No move, even one that's added later, swaps a fish, changes its genes or turns time back.
   claim every method { are_same_fish(@brood, old @brood) and @week >= old @week }
   claim every method { moves_only_offers(@brood, old @brood) }
+  claim every method { grants_only_by_gifts(@brood, old @brood) }
 
 pub Summer is Json
 
@@ -90,6 +92,25 @@ pub spec fn are_same_fish(now: [Fish], before: [Fish]) -> Bool {
 pub spec fn moves_only_offers(now: [Fish], before: [Fish]) -> Bool {
   now.size == before.size and every id, fish in before {
     now[id].pond == fish.pond or (fish.pond == :home and fish.plan == :offer)
+  }
+}
+
+// A fish grants a wish as it leaves or not at all, and that's never taken back.
+pub spec fn grants_only_by_gifts(now: [Fish], before: [Fish]) -> Bool {
+  now.size == before.size and every id, fish in before {
+    now[id].granted_wish == fish.granted_wish or (fish.pond == :home and now[id].pond != :home)
+  }
+}
+
+// Each fish that has newly granted a wish had no bronze in this week, and was just what its new
+// owner wished for in this summer.
+pub spec fn grants_only_true_wishes(now: [Fish], before: [Fish], week: Week, year: Year) -> Bool {
+  now.size == before.size and every id, fish in before {
+    if fish.granted_wish is none and now[id].granted_wish is some(variety) {
+      now[id].pond is :neighbor(owner)
+        and variety == owner.wish(year)
+        and clear_variety(fish.look(week)) == variety
+    }
   }
 }
 
@@ -226,12 +247,26 @@ fn Summer.pail(self) -> List<Look?> {
 
 // The neighbors whose wishes are open.
 fn Summer.wishing(self) -> List<Neighbor> {
+  claim every neighbor: Neighbor { result.has(neighbor) == not is_granted(@brood, neighbor) }
+
   Neighbor.all.filter(neighbor => not is_granted(@brood, neighbor))
 }
 
 // Who would take each fish, and why, if the week ended now.
 fn Summer.gifts(self, year: Year) -> List<Gift?> {
+  claim repeats_no_wish(result, @brood)
+
   neighbors.share_out(@pail(), @week, @most_gifts(), year, @wishing())
+}
+
+// None of these gifts is for a wish that's already granted, and no two are for the same wish.
+spec fn repeats_no_wish(gifts: [Gift?], brood: [Fish]) -> Bool {
+  every id, outcome in gifts {
+    if outcome is some(gift) and gift.wish is not none {
+      not is_granted(brood, gift.taker)
+        and every other in 0..gifts.size { other == id or not gift.taker.gets_wish(gifts[other]) }
+    }
+  }
 }
 
 // Two summers that look alike on the day, with the same wishes open, get the same choices, whatever
@@ -273,8 +308,11 @@ pub fn Summer.end_week(edit self, year: Year) {
   claim if succeeds {
     every id, outcome in old neighbors.share_out(@pail(), @week, @most_gifts(), year, @wishing()) {
       @brood[id].pond == destination((old @brood)[id], outcome)
+        and if outcome is some(gift) { @brood[id].granted_wish == gift.wish }
     }
   }
+
+  claim grants_only_true_wishes(@brood, old @brood, old @week, year)
 
   // How much it grows follows from its vigor, its food and its room.
   claim if succeeds and old @meal() is some(food) {
@@ -323,12 +361,14 @@ spec fn destination(fish: Fish, outcome: Gift?) -> Pond {
 fn a_week_later(brood: [Fish], gifts: [Gift?], week: Week, home_rate: u8) -> List<Fish> {
   proved require gifts.size == brood.size and every fish in brood { fish.is_possible_in(week) }
   proved require week <= last_week and home_rate <= Food.bloodworms.richness
+  proved require grants_no_wish_twice(brood) and repeats_no_wish(gifts, brood)
   proved require every id, outcome in gifts {
     if outcome is some(gift) {
       brood[id].is_home() and neighbors.callers(week).has(gift.taker)
     }
   }
 
+  claim grants_no_wish_twice(result)
   claim are_same_fish(result, brood) and at_home(result) == at_home(brood) - filled(gifts)
   claim every id, fish in result { fish.pond == destination(brood[id], gifts[id]) }
   claim every id, fish in result { fish == brood[id].a_week_later(gifts[id], week, home_rate) }

@@ -8,7 +8,8 @@ import ./growth { Food, room_for_adults }
 import ./hatching { Seeds }
 import ./neighbors { Neighbor }
 import ./summer {
-  FishId, Refusal, Summer, are_same_fish, brood_size, is_possible_brood, moves_only_offers,
+  FishId, Refusal, Summer, are_same_fish, brood_size, grants_only_true_wishes, is_possible_brood,
+  moves_only_offers,
 }
 
 pub data Parent { name: Text, genes: Genes, lender: Neighbor? = none }
@@ -130,6 +131,18 @@ pub fn Village.play(edit self, move: Move, seen: Summer) {
     if fish.plan == :keep and not move.may_unmark(id) { @summer.brood[id].plan == :keep }
   }
 
+  // Only hatching spends a favor, and only one of this summer's wishes earns one.
+  claim if move is not :spawn(_, _, _) {
+    grants_only_true_wishes(@summer.brood, old @summer.brood, old @summer.week, old @year())
+  }
+
+  claim if move is not :spawn(_, _, _) {
+    every neighbor: Neighbor {
+      is_new = is_granted(@summer.brood, neighbor) and not is_granted(old @summer.brood, neighbor)
+      @favors(neighbor) == (old self).favors(neighbor) + if is_new { 1 } else { 0 }
+    }
+  }
+
   if @summer != seen { fail Refusal.out_of_date }
   match move {
     :feed(food) => @summer.feed(food)
@@ -172,6 +185,14 @@ pub fn Village.spawn(edit self, mother: Pick, father: Pick, seed: Int) {
     @summer == Summer.hatch(before.fish(mother).genes, before.fish(father).genes, Seeds(seed))
       and @mother == as_parent(before.fish(mother))
       and @father == as_parent(before.fish(father))
+  }
+
+  // Whoever lent a parent owes one favor fewer, and all the other favors keep.
+  claim if succeeds {
+    every neighbor: Neighbor {
+      has_lent = @mother.lender == neighbor or @father.lender == neighbor
+      @favors(neighbor) == before.favors(neighbor) - if has_lent { 1 } else { 0 }
+    }
   }
 
   if not @summer.is_over() { fail Refusal.too_young }
