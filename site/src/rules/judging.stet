@@ -33,6 +33,8 @@ pub fn judge(adult: Look) -> Card {
 
 // A fish has no variety to go by until it's clear, since any bronze could hide a marking.
 pub fn clear_variety(look: Look) -> Variety? {
+  claim never panics
+  claim terminates
   claim (result is none) == look.skin.has(:bronze)
   claim if result is some(variety) { variety == judge(look).variety }
 
@@ -72,6 +74,8 @@ fn flood(start: Int, edit is_unclaimed: [Bool]) -> List<Int> {
   var island = List<Int>()
   var shore: List<Int> = [start]
   while shore.pop() is some(patch) {
+    decreases (is_unclaimed.count(is_free => is_free), shore.size)
+
     if is_unclaimed.get(patch) != true { continue }
     is_unclaimed[patch] = false
     island.push(patch)
