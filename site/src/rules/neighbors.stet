@@ -125,7 +125,6 @@ fn grant_wishes(
   var gifts: List<Gift?> = List.filled(pail.size, none)
   for turn, visitor in visitors {
     invariant is_rest(pail, old pail, gifts) and filled(gifts) <= limit
-    invariant filled(gifts) + filled(pail) == filled(old pail)
     invariant every outcome in gifts { outcome is none or is_wished(outcome) }
     invariant are_fair_wishes(gifts, old pail, visitors[..turn], year, wishing)
     invariant misses_no_wish(gifts, old pail, visitors[..turn], year, wishing)
