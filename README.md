@@ -14,7 +14,8 @@ Each week:
 3. **Mark fish to keep or to offer,** and end the week. The keys I, K and O switch tools.
 
 At summer's end you visit the four neighbors, and see each fish beside the fry that you gave away.
-Then you can breed two of your six, and begin again. The game is saved in the browser.
+Then you can breed two of your six, or one of them and a borrowed fish, and begin again. The game is
+saved in the browser.
 
     stet run --watch    # serves it at http://127.0.0.1:8080, with Node 22.15 or later
     stet prove          # proves the claims
@@ -58,10 +59,11 @@ A fish records its own pond, so it can't be in two or in none.
 
 - **Proved:** A pond's list has just the fish that name it, and the final ranking has each fish
   once. Every brood, of this summer or an earlier one, has forty fish with different names. No move
-  loses or swaps one, and hatching the next brood moves your six to the millpond. During a summer, no
-  move changes the pond of a fish that wasn't already on offer, and a fish that's marked to keep
-  stays so unless you pick it. Exactly six are left at the end. Only three things write the saved
-  game: a move, opening the page, and Start over, which waits for a yes.
+  loses or swaps one. Hatching the next brood moves your six to the millpond, and leaves every other
+  fish where it is, borrowed or not. During a summer, no move changes the pond of a fish that wasn't
+  already on offer, and a fish that's marked to keep stays so unless you pick it. Exactly six are
+  left at the end. Only three things write the saved game: a move, opening the page, and Start over,
+  which waits for a yes.
 - **Proved:** A move is refused, and changes nothing, if the summer isn't the one that it was chosen
   in, as when a tab has fallen behind another.
 - **Only tested:** That the page lists each fish once, that it gives each move the summer on the
@@ -81,32 +83,53 @@ A fish records its own pond, so it can't be in two or in none.
 
 ### Neighbors choose by what is visible that day
 
-Their code is given only a `Look`, which has the shades that show, a length and a tail.
+Of each fish, their code is given only a `Look`, which has the shades that show, a length and a tail.
 
-- **Proved:** Two summers that look alike get the same choices, and ending a week moves fish by
-  those choices alone. A fish goes only to one of that week's callers, who likes it at least as well
-  as any that's left on offer.
+- **Proved:** Two summers that look alike, with the same wishes open, get the same choices, and
+  ending a week moves fish by those choices alone. A fish goes only to one of that week's callers.
+  On an ordinary turn, they like it at least as well as any that's left on offer.
 - **Proved:** Nothing that shows gives the hidden colors away. Hatch a brood with other patterns,
   and each fry has the same name, length, tail, vigor, pace and bronze. Repaint the fish under their
   bronze, and their looks and the forecast stay the same, as does all that comes of feeding,
-  inspecting, marking or ending the week.
+  inspecting, marking or ending the week, including which wishes are granted.
 - **Only tested:** The proof about hatching varies the seed that patterns are drawn from, and holds
   still the seed for everything else. That those two are unrelated is tested on 8,000 fry. Also only
   tested are each neighbor's taste, whose turn it is, ties, and that the page reads and looks the
   same whichever colors are hidden.
+
+### A neighbor owes the wishes granted, less the parents lent
+
+A fish records the wish that it granted, and the village records each loan. Favors are worked out
+from those.
+
+- **Proved:** A wish is granted only by an offered fish as it leaves, with no bronze, and of the
+  variety that its taker wishes for that summer. Each is granted once at most, and never taken back.
+  If a fish on offer would grant a caller's open wish, it's granted, unless other wishes took that
+  fish or used up the week's limit. Any such fish that they'd have liked better went for another wish.
+- **Proved:** Granting a wish adds one to that neighbor's favors, hatching from their fish takes one
+  away, and no other move changes them. They're never below none. Hatching needs one of your six,
+  and either another or a fish whose owner owes you.
+- **Proved:** A summer's total is its points and 15 for each wish granted. The record has a row for
+  each finished summer, and the best is the earliest with the highest total.
+- **Only tested:** The table of wishes, which variety a pattern is, that wishes are taken in calling
+  order, and that each row of the record has its own summer's points and wishes. So is all that the
+  page shows of them, that its forecast goes by this summer's wishes, and that choosing spends nothing.
 
 ### A saved game can always be played on
 
 - **Checked whenever a saved game is read, and proved of every move:** It has the forty fish of each
   brood, and one meal for each week that's over. It's within the limits on tins, sketches and gifts.
   Each fish is from 43 to 59 mm long, plus at most 15 for each week gone by. One that has left went
-  in an earlier week, to a neighbor who called then. A later brood's parents are two of last
-  summer's six.
+  in an earlier week, to a neighbor who called then. No wish was granted twice, and nobody has lent
+  more than they owed. A later brood's parents are two of last summer's six, or one of those and one
+  that names the latest lender.
 - **Proved:** In any game that passes that check, no move panics, nor does working out the crowding
   or judging and ranking a brood, and there's always a way to end the week.
 - **Not checked:** A save isn't replayed, so one that was edited within those limits is believed.
-- **Only tested:** That a game reads back as it was saved, that you're told when one can't be read,
-  and that the verdict's totals and drawing don't panic.
+  That goes for which fish granted a wish, and for a borrowed parent's name and genes.
+- **Only tested:** That a game reads back as it was saved, that one from before the wishes carries
+  on, that you're told when one can't be read, and that the verdict's totals, the record and drawing
+  don't panic.
 
 ### The rest
 
@@ -131,6 +154,9 @@ The scenery has only been looked at.
 - A fish that you give away grows from then on as it would on flakes in a roomy pond.
 - Adults stop growing. The slider on the tour winds back a fish's bronze and tail, but not its size.
 - Names differ within a brood, but a fry may have the name of a parent.
+- A neighbor who calls this week is shown as calling "this week", until the week ends.
+- This summer joins the record as soon as it ends, and its favors can be spent on the very next brood.
+- Fish to borrow are shown one neighbor and one brood at a time. Picking a second replaces the first.
 - Each brood begins with Inspect in hand.
 - The first brood's parents belong to a breeder elsewhere, and have no pond in the village.
 - A pond shows one brood at a time, so in the third summer the millpond holds twelve and shows six.
@@ -145,13 +171,16 @@ The scenery has only been looked at.
 - The game is in the browser's plain storage. A browser that's killed can lose a minute of moves, and
   of two tabs that save within a few milliseconds, one may lose a move. It's full after some 350
   summers, and the page then says that it can't save.
+- A page from before the wishes, as in a tab that was never reloaded, forgets wishes and loans when
+  it saves, and can't read a game whose brood has a borrowed parent.
 
 ## The code
 
 - `site/src/rules/` is the game and its claims, with no vars or views. Start at `summer.stet`.
+  Wishes are in `neighbors.stet`, favors in `village.stet`, and totals in `record.stet`.
   The proofs about hidden colors are in `secrecy.stet`, and the plain model is `model.tests`.
 - `site/src/scene/` moves and paints the fish, the ponds and the bowl. It's never given a fish's genes.
 - `site/src/views/` has the screens, and `site/src/game.stet` has the saved state.
 
-The page uses Stet's look, icons, dialog, toasts, tabs, tooltips and shortcuts. It leaves out
-extra/data_table, since the fish are a gallery of pictures to compare, with no columns to sort.
+The page uses Stet's look, icons, dialog, toasts, tabs, tooltips and shortcuts, and extra/data_table
+for the record. The fish and the wishes aren't in tables, since they're pictures to compare.
