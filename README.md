@@ -23,6 +23,29 @@ saved in the browser.
 
 It's written in Stet, whose pages are experimental. It has been tried only in Chromium.
 
+## Open question
+
+**Should Undo take back the end of a week?** The ticket says only "as far as it can go". It doesn't,
+since you could then see next week's colors and the neighbors' choices, and go back knowing them. It
+would also break the rules that a fish that's given away stays there, and a granted wish stays granted.
+
+## Undo
+
+Undo, or the key U, takes back your latest move, and the page says which. Press it again for the one
+before. There's no redo.
+
+- **It takes back this week's meal and marks,** however many there were. "Offer all but keepers" and
+  "Take offers back" are one move each, as are "Keep it" and "Offer it" in the bowl.
+- **Once a move is undone,** your marks, your tins and the forecast are exactly as they were before
+  it. The tool in hand doesn't change, and the game is saved.
+- **It passes over** a click that was refused or changed nothing, and looks in the bowl, which stay
+  spent and keep their sketches. However you use it, the fish get one meal a week, and you get six
+  looks a week at most.
+- **It stops at** the end of a week, a hatching, Start over, a reload, or a change that another tab
+  makes to the game. With nothing to take back, it's disabled, and a line beside it says why.
+- **U does nothing while a dialog is open,** and holding it down takes back just one move. It does
+  work while you're revisiting an earlier summer, where there's no button.
+
 ## Wishes and favors
 
 Each summer, each neighbor wishes for one variety. The table repeats every three summers.
@@ -39,11 +62,12 @@ Each summer, each neighbor wishes for one variety. The table repeats every three
   their favorite of the clear, offered fish of that variety. Ordinary turns then start from the first
   caller. Both kinds of gift count toward the week's limit and the forecast. A fish that leaves with
   any bronze grants nothing, and open wishes lapse at summer's end.
+- **"Give some away" names each caller's wish** before their taste, while it's open.
 - **A granted wish adds 15** to the summer's total. The record lists each finished summer, and marks
   the best total, the earliest in a tie.
 - **It also earns a favor,** which keeps until it's spent. One parent of a brood may be any fish, of
   any summer, in the pond of a neighbor who owes you. Hatching spends the favor, and the fish stays
-  where it is.
+  where it is. Picking one brings its card and "Hatch forty more" into view.
 - **A neighbor owes** exactly the wishes that you've granted them, less the parents that they've
   lent, and never fewer than none. Each wish is granted once at most.
 - **A game from before there were wishes** carries on, with none granted for the weeks already played.
@@ -184,3 +208,6 @@ The scenery has only been looked at.
 
 The page uses Stet's look, icons, dialog, toasts, tabs, tooltips and shortcuts, and extra/data_table
 for the record. The fish and the wishes aren't in tables, since they're pictures to compare.
+
+The record's table brings one opt-out, markup.attribute_text, which `stet review` reports. The owner
+has agreed that it may stay while the record's rows hold only numbers.
