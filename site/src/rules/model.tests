@@ -4,6 +4,7 @@ import json
 import ./fish { Plan, Pond }
 import ./genes { Genes }
 import ./growth { Food }
+import ./history { History }
 import ./judging { Variety, judge }
 import ./look { Look }
 import ./neighbors { Neighbor }
@@ -42,7 +43,11 @@ data Model {
   meal: Food? = none,
   eaten: List<Food> = [],
   contented: List<Neighbor> = [],
+  slips: List<Slip> = [],
 }
+
+// A move that can be undone. For marks, it has just the fish that changed, and what they had been.
+type Slip = fed | marked(List<(Int, Plan)>)
 
 fn Model.can_reach(self, id: Int) -> Bool { @week <= 10 and @fish[id].pond == :home }
 
@@ -56,11 +61,31 @@ fn Model.allows(self, move: Move) -> Bool {
     :offer_undecided | :withdraw_offers => @week <= 10
     :end_week => @meal is not none
       and (@week < 10 or @fish.count(it => it.pond == :home and it.plan != :offer) <= 6)
+    :restore(_) => panic("the model undoes in its own way")
     :spawn(_, _, _) => panic("the model is of one summer")
   }
 }
 
 fn Model.play(edit self, move: Move) {
+  marks = List.filled_by(40, id => (id, @fish[id].plan))
+  @apply(move)
+  changed = marks.filter(((id, plan)) => @fish[id].plan != plan)
+  if not changed.is_empty() { @slips.push(:marked(changed)) }
+  if move is :feed(_) { @slips.push(:fed) }
+  if move is :end_week { @slips.clear() }
+}
+
+fn Model.undo(edit self) {
+  match @slips.pop() else return {
+    :fed => {
+      @meal = none
+      _ = @eaten.pop()
+    }
+    :marked(marks) => for (id, plan) in marks { @fish[id].plan = plan }
+  }
+}
+
+fn Model.apply(edit self, move: Move) {
   match move {
     :feed(food) => {
       @meal = food
@@ -76,6 +101,7 @@ fn Model.play(edit self, move: Move) {
     :offer_undecided => @replan(:undecided, :offer)
     :withdraw_offers => @replan(:offer, :undecided)
     :end_week => @end_week()
+    :restore(_) => panic("the model undoes in its own way")
     :spawn(_, _, _) => panic("the model is of one summer")
   }
 }
@@ -157,15 +183,33 @@ fn Model.grow(edit self, food: Food) {
   }
 }
 
-fn play_both(edit village: Village, edit model: Model, move: Move) {
+fn play_both(edit village: Village, edit history: History, edit model: Model, move: Move) {
   seen = copy village.summer
   if model.allows(move) {
     model.play(move)
     expect village.play(move, seen) succeeds
+    history.note(move, seen, village.summer)
   } else {
     expect village.play(move, seen) fails _
   }
 
+  compare(village, history, model)
+}
+
+fn undo_both(edit village: Village, edit history: History, edit model: Model) {
+  model.undo()
+  if history.latest() is some(step) {
+    seen = copy village.summer
+    village.play(:restore(step.before), seen)
+    history.note(:restore(step.before), seen, village.summer)
+  }
+
+  compare(village, history, model)
+}
+
+fn compare(village: Village, history: History, model: Model) {
+  expect (history.latest() is none) == model.slips.is_empty()
+  expect village.summer.meals == model.eaten
   expect (village.summer.week, village.summer.meal()) == (model.week, model.meal)
   for id, fish in village.summer.brood {
     plain = model.fish[id]
@@ -187,7 +231,9 @@ type Chore =
   | offer_rest
   | take_back
 
-type Chores = List<Chore> where it.size <= 5
+// Each chore may be followed by a few presses of Undo.
+type Undos = Int where 1 <= it <= 3
+type Chores = List<(Chore, Undos?)> where it.size <= 5
 
 fn moves_for(chore: Chore) -> List<Move> {
   match chore {
@@ -218,9 +264,15 @@ test "a summer agrees with a plain model, and can be saved and read back in any 
 ) {
   set_time_limit(180s)
   var village = village_in(Village(seed).summer, year), model = model_of(village, year)
+  var history = History(:page_opened)
   for chores in rounds {
-    for move in chores.flat_map(moves_for) + [Move.feed(:flakes), Move.end_week] {
-      play_both(edit village, edit model, move)
+    for (chore, undos) in chores {
+      for move in moves_for(chore) { play_both(edit village, edit history, edit model, move) }
+      for _ in 0..(undos else 0) { undo_both(edit village, edit history, edit model) }
+    }
+
+    for move in [Move.feed(:flakes), Move.end_week] {
+      play_both(edit village, edit history, edit model, move)
     }
 
     expect json.decode<Village>(json.encode(village)) == village
@@ -234,9 +286,15 @@ test "summers in which the fish are offered late agree with the model, and grant
   var granted = 0
   for seed in 0..4 {
     var village = village_in(Village(seed).summer, year), model = model_of(village, year)
+    var history = History(:page_opened)
     for week in 1..=10 {
-      if week >= 7 { play_both(edit village, edit model, :offer_undecided) }
-      for move in [Move.feed(:flakes), Move.end_week] { play_both(edit village, edit model, move) }
+      if week >= 7 {
+        play_both(edit village, edit history, edit model, :offer_undecided)
+      }
+
+      for move in [Move.feed(:flakes), Move.end_week] {
+        play_both(edit village, edit history, edit model, move)
+      }
     }
 
     granted += model.contented.size

@@ -27,6 +27,7 @@ pub table Refusal | message: Str {
   not_fed         | "Feed the fish first."
   bowl_is_spent   | "That's all the netting they can stand this week."
   too_many_kept   | "Only six can stay for the winter."
+  too_late        | "It's too late to take that back."
   too_young       | "They're too young to spawn."
   no_mate         | "It takes two."
   none_of_yours   | "One parent has to be one of your six."
@@ -219,6 +220,23 @@ pub fn Summer.change_plans(edit self, from: Plan, to: Plan) {
   if @is_over() { fail Refusal.summer_is_over }
   for id in 0..brood_size {
     if @brood[id].is_home() and @brood[id].plan == from { @set_plan(id, to) }
+  }
+}
+
+// What the keeper has decided so far in a week, which is all that Undo can bring back. It has each
+// fish's mark, and nothing of the bowl.
+pub data Choices { week: Week, is_fed: Bool, plans: List<Plan> } where plans.size == brood_size
+
+pub fn Summer.choices(self) -> Choices {
+  Choices { week: @week, is_fed: @meal() is not none, plans: @brood.map(fish => fish.plan) }
+}
+
+// Goes back to the choices of earlier in this week. A meal that came since returns to its tin.
+pub fn Summer.restore(edit self, earlier: Choices) {
+  if @is_over() or earlier.week != @week { fail Refusal.too_late }
+  if not earlier.is_fed and @meal() is not none { _ = @meals.pop() }
+  for id in 0..brood_size {
+    if @brood[id].is_home() { @set_plan(id, earlier.plans[id]) }
   }
 }
 

@@ -8,8 +8,8 @@ import ./growth { Food, room_for_adults }
 import ./hatching { Seeds }
 import ./neighbors { Neighbor }
 import ./summer {
-  FishId, Refusal, Summer, are_same_fish, brood_size, grants_only_true_wishes, is_possible_brood,
-  moves_only_offers,
+  Choices, FishId, Refusal, Summer, are_same_fish, brood_size, grants_only_true_wishes,
+  is_possible_brood, moves_only_offers,
 }
 
 pub data Parent { name: Text, genes: Genes, lender: Neighbor? = none }
@@ -24,12 +24,14 @@ pub type Move =
   | toggle_plan(FishId, Plan)
   | offer_undecided
   | withdraw_offers
+  | restore(Choices)
   | end_week
   | spawn(mother: Pick, father: Pick, seed: Int)
 
 spec fn Move.may_unmark(self, id: Int) -> Bool {
   match self {
     :set_plan(picked, _) | :toggle_plan(picked, _) => picked == id
+    :restore(earlier) => earlier.plans[id] != :keep
     :spawn(_, _, _) => true
     else => false
   }
@@ -126,7 +128,8 @@ pub fn Village.play(edit self, move: Move, seen: Summer) {
   // No move lands on a week, a brood or an offer that the keeper hadn't seen.
   claim if old @summer != seen { fails and identical(self, old self) }
 
-  // A fish that's marked to keep stays so all summer, unless the keeper picks that very fish.
+  // A fish that's marked to keep stays so all summer, unless the keeper picks that very fish, or
+  // goes back to before it was marked.
   claim every id, fish in old @summer.brood {
     if fish.plan == :keep and not move.may_unmark(id) { @summer.brood[id].plan == :keep }
   }
@@ -153,6 +156,7 @@ pub fn Village.play(edit self, move: Move, seen: Summer) {
       @summer.set_plan(id, if @summer.brood[id].plan == plan { :undecided } else { plan })
     :offer_undecided => @summer.change_plans(:undecided, :offer)
     :withdraw_offers => @summer.change_plans(:offer, :undecided)
+    :restore(earlier) => @summer.restore(earlier)
     :end_week => @summer.end_week(@year())
     :spawn(mother, father, seed) => @spawn(mother, father, seed)
   }

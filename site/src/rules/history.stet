@@ -1,0 +1,27 @@
+// The moves that Undo can take back. They aren't saved.
+import ./summer { Choices, Summer }
+import ./village { Move }
+
+pub data Step { move: Move, before: Choices }
+
+// What Undo can't go back past.
+pub type Barrier = page_opened | week_ended | brood_hatched | other_tab_played
+
+pub type History { steps: List<Step> = [], pub readonly barrier: Barrier }
+
+pub fn History.new(barrier: Barrier) -> History { History { barrier } }
+
+// To undo this step, restore its choices.
+pub fn History.latest(self) -> Step? { @steps.last() }
+
+// Takes note of a move that wasn't refused.
+pub fn History.note(edit self, move: Move, before: Summer, after: Summer) {
+  match move {
+    :restore(_) => _ = @steps.pop()
+    :end_week => self = History(:week_ended)
+    :spawn(_, _, _) => self = History(:brood_hatched)
+    else => if after.choices() != before.choices() {
+      @steps.push(Step { move, before: before.choices() })
+    }
+  }
+}
