@@ -43,8 +43,8 @@ before. There's no redo.
   looks a week at most.
 - **It stops at** the end of a week, a hatching, Start over, a reload, or a change that another tab
   makes to the game. With nothing to take back, it's disabled, and a line beside it says why.
-- **U does nothing while a dialog is open,** and holding it down takes back just one move. It does
-  work while you're revisiting an earlier summer, where there's no button.
+- **U does nothing while a dialog is open,** or while you're revisiting an earlier summer, where
+  there's no Undo button. Otherwise it scrolls that line into view. Held down, it takes back one move.
 
 ## Wishes and favors
 
@@ -208,6 +208,8 @@ The scenery has only been looked at.
 
 The page uses Stet's look, icons, dialog, toasts, tabs, tooltips and shortcuts, and extra/data_table
 for the record. The fish and the wishes aren't in tables, since they're pictures to compare.
+Undo doesn't use toasts, which piled up over its own button on a phone. Nor does it use extra/undo,
+which brings back a whole value, and would give back the looks too.
 
 The record's table brings one opt-out, markup.attribute_text, which `stet review` reports. The owner
 has agreed that it may stay while the record's rows hold only numbers.

@@ -3,11 +3,17 @@ import storage
 import widgets/toasts
 import ./rules/fish { Plan }
 import ./rules/growth { Food }
+import ./rules/history { History }
 import ./rules/summer { FishId }
 import ./rules/village { Move, Pick, Village }
 
 var first_village = Village(new_seed())
-live saved = storage.slot("comets", @first_village)
+pub var history = History(:page_opened)
+
+// Undo mustn't erase what another tab has done.
+live saved =
+  storage.slot("comets", @first_village, on.outside_change: @history = History(:other_tab_played))
+
 pub live village = @saved.value
 pub live summer = @village.summer
 pub live year = @village.year()
@@ -43,9 +49,18 @@ pub fn end_week() { play(:end_week) }
 
 pub fn spawn(mother: Pick, father: Pick) { play(:spawn(mother, father, new_seed())) }
 
-pub fn start_over() { @saved.set(Village(new_seed())) }
+pub fn start_over() {
+  @saved.set(Village(new_seed()))
+  @history = History(:brood_hatched)
+}
+
+pub fn undo() {
+  step = @history.latest() else return
+  play(:restore(step.before))
+}
 
 pub fn play(move: Move) {
   seen = @summer
-  @saved.change(it => it.play(move, seen)) catch refusal { toasts.show(refusal.message) }
+  @saved.change(it => it.play(move, seen)) catch refusal { return toasts.show(refusal.message) }
+  @history.note(move, seen, @summer)
 }

@@ -7,7 +7,11 @@ pub data Step { move: Move, before: Choices }
 // What Undo can't go back past.
 pub type Barrier = page_opened | week_ended | brood_hatched | other_tab_played
 
-pub type History { steps: List<Step> = [], pub readonly barrier: Barrier }
+pub type History {
+  steps: List<Step> = [],
+  pub readonly barrier: Barrier,
+  pub readonly just_undone: Step? = none,
+}
 
 pub fn History.new(barrier: Barrier) -> History { History { barrier } }
 
@@ -17,11 +21,12 @@ pub fn History.latest(self) -> Step? { @steps.last() }
 // Takes note of a move that wasn't refused.
 pub fn History.note(edit self, move: Move, before: Summer, after: Summer) {
   match move {
-    :restore(_) => _ = @steps.pop()
+    :restore(_) => @just_undone = @steps.pop()
     :end_week => self = History(:week_ended)
     :spawn(_, _, _) => self = History(:brood_hatched)
     else => if after.choices() != before.choices() {
       @steps.push(Step { move, before: before.choices() })
+      @just_undone = none
     }
   }
 }

@@ -1,6 +1,10 @@
-// What a click on a fish does.
+// What a click on a fish does, and taking it back.
+import browser
 import icons { Icon }
 import widgets/shortcuts
+import ../game
+import ../rules/fish { Plan }
+import ../rules/history { Barrier, Step }
 
 pub table Tool | label: Str | keys: Str | hint: Str {
   inspect      | "Inspect"  | "i"       | "Pick a fish, in the pond or below, to lift it into the bowl."
@@ -13,14 +17,57 @@ var listener = shortcuts.Listener()
 
 pub fn reset() { @in_hand = :inspect }
 
+type Shortcut = take_up(Tool) | undo
+
 pub fn hear(event: KeyEvent) {
-  commands =
-    Tool.all.map(tool => shortcuts.Command { id: tool, label: tool.label, keys: tool.keys })
-  @in_hand = @listener.press(event, commands) else return
+  var commands = Tool.all.map(tool => {
+    shortcuts.Command { id: Shortcut.take_up(tool), label: tool.label, keys: tool.keys }
+  })
+
+  commands.push(shortcuts.Command { id: Shortcut.undo, label: "Undo", keys: "u" })
+  match @listener.press(event, commands) else return {
+    :take_up(tool) => @in_hand = tool
+    // There's no redo, so a key that's held a little long mustn't empty the week.
+    :undo => if not event.repeat { undo_in_sight() }
+  }
+}
+
+// Nothing is undone unseen. The toolbar may have scrolled away, and a tour of the ponds has none.
+fn undo_in_sight() {
+  if document.query_selector("#undo-note") is none { return }
+  if game.history.latest() is none { return }
+  game.undo()
+  Window.scroll_into_view("undo-note")
+}
+
+fn deed(step: Step) -> Text {
+  match step.move {
+    :feed(food) => "feeding {food.name}"
+    :set_plan(id, plan) | :toggle_plan(id, plan) =>
+      "{marking(step.before.plans[id], plan)} {game.summer.brood[id].name}"
+    :offer_undecided => "“Offer all but keepers”"
+    :withdraw_offers => "“Take offers back”"
+    :inspect(_) | :restore(_) | :end_week | :spawn(_, _, _) => panic("that's never a step")
+  }
+}
+
+table marking(had: Plan, picked: Plan) -> Str {
+  :undecided or :offer | :keep  => "keeping"
+  :undecided or :keep  | :offer => "offering"
+  _                    | _      => "unmarking"
+}
+
+table why_no_undo(barrier: Barrier) -> Str {
+  :page_opened      => "No meal or mark to undo since the page opened."
+  :week_ended       => "No meal or mark to undo. Last week is final."
+  :brood_hatched    => "No meal or mark to undo. A new brood is final."
+  :other_tab_played => "No meal or mark to undo since another tab played."
 }
 
 pub view Toolbar() {
-  <div class="row">
+  live can_undo = game.history.latest() is not none
+
+  <div class="row toolbar">
     <div class="segmented" role="group" aria-label="What picking a fish does">
       for tool in Tool.all {
         <button
@@ -39,6 +86,25 @@ pub view Toolbar() {
         </button>
       }
     </div>
-    <span class="muted">{@in_hand.hint}</span>
+    <button
+      disabled={not @can_undo}
+      aria-describedby="undo-note"
+      aria-keyshortcuts="u"
+      data-tip="Undo"
+      data-tip-keys="U"
+      on.click={game.undo()}
+    >
+      <Icon name={icons.undo_2}/>
+      "Undo"
+    </button>
+    <div class="hints">
+      <span class="muted">{@in_hand.hint}</span>
+      <small id="undo-note">
+        <span class="undone" role="status">
+          if game.history.just_undone is some(step) { "Undid {deed(step)}. " }
+        </span>
+        if not @can_undo { <span>{why_no_undo(game.history.barrier)}</span> }
+      </small>
+    </div>
   </div>
 }
