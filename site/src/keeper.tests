@@ -1,6 +1,6 @@
 // What the page tests share.
 import json
-import test_tabs { BrowserTab, open_blank_tab }
+import test_tabs { BrowserTab, css, open_blank_tab }
 import ./rules/look { Shade }
 import ./rules/summer { Summer }
 import ./rules/village { Village, village_in }
@@ -45,4 +45,13 @@ pub fn shade_on(tab: BrowserTab, canvas: Str, x: F64, y: F64) -> Shade? {
 pub fn pass_week(tab: BrowserTab) {
   tab.click("Feed flakes")
   tab.click("End the week")
+}
+
+// Whether all of something is in a window of this height, and not under a phone's pinned pond.
+pub fn is_in_view(tab: BrowserTab, target: Str, height: Int) -> Bool {
+  (box, pond) = (tab.bounding_box(target), tab.bounding_box(css(".pond")))
+  top = if box.x < pond.x + pond.width { max(0.0, pond.y + pond.height) } else { 0.0 }
+
+  // The page scrolls by whole pixels.
+  box.y.ceil() >= top and (box.y + box.height).floor() <= F64(height)
 }

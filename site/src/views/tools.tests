@@ -1,6 +1,7 @@
-import test_tabs { BrowserTab, css }
-import ../keeper { open_game, saved_summer }
+import test_tabs { BrowserTab, css, open_tab }
+import ../keeper { is_in_view, open_game, open_village, pass_week, save_unheard, saved_summer }
 import ../rules/summer { even_summer }
+import ../rules/village { village_in }
 
 with test_tabs
 
@@ -108,4 +109,102 @@ test "Undo is beside the tools at any width, and the cards stay put as it comes 
     expect tab.bounding_box(css(".toolbar")).height == height
     tab.click("Undo")
   }
+}
+
+test "Undo stops at the end of a week and at starting over, and says so" {
+  set_time_limit(120s)
+  tab = open_game(even_summer())
+  for step in ["Keep", "Fry 4"] { tab.click(step) }
+  pass_week(tab)
+  summer = saved_summer(tab)
+  tab.press("u")
+  expect tab.is_disabled("Undo") and saved_summer(tab) == summer
+  expect tab.texts(css("#undo-note")) == ["No meal or mark to undo. Last week is final."]
+
+  for step in ["Fry 4", "Fry 5", "Undo", "Start over", "Empty the ponds"] { tab.click(step) }
+  expect tab.is_disabled("Undo")
+  expect tab.texts(css("#undo-note")) == ["No meal or mark to undo. A new brood is final."]
+}
+
+test "of two tabs, only the one that played last can undo, and only its own moves" {
+  set_time_limit(120s)
+  first = open_game(even_summer())
+  for step in ["Keep", "Fry 4"] { first.click(step) }
+  second = open_tab("/")
+  second.set_frame_rate(2)
+  expect first.is_enabled("Undo") and second.is_disabled("Undo")
+  second.click("Feed bloodworms")
+  expect first.is_disabled("Undo")
+  expect first.is_visible("No meal or mark to undo since another tab played.")
+  second.click("Undo")
+  for tab in [first, second] {
+    expect tab.is_disabled("Undo")
+      and tab.is_enabled("Feed flakes")
+      and marked(tab) == ["★ ? Fry 4"]
+  }
+}
+
+test "a tab that has fallen behind can't undo another tab's marks, however often it tries" {
+  set_time_limit(120s)
+  tab = open_game(even_summer())
+  tab.click("Feed flakes")
+  var summer = saved_summer(tab)
+  summer.set_plan(4, :keep)
+  save_unheard(tab, summer)
+  tab.click(each("Undo", "Offer all but keepers"))
+  expect tab.is_visible("The game had moved on in another tab. Here it is as it stands.")
+  tab.press("u")
+  expect saved_summer(tab) == summer and tab.is_disabled("Undo")
+  expect tab.texts(css("#undo-note")) == ["No meal or mark to undo since another tab played."]
+}
+
+test "Undo works in a browser that has no room to save" {
+  set_time_limit(120s)
+  tab = open_game(even_summer())
+  tab.set_storage_full(true)
+  for step in ["Feed flakes", "Keep", "Fry 4", "Undo"] { tab.click(step) }
+  expect marked(tab).is_empty() and tab.is_enabled("End the week")
+  tab.click("Undo")
+  expect tab.is_visible("Undid feeding flakes.") and tab.is_disabled("End the week")
+}
+
+test "U does nothing while any dialog is open, wherever the focus has gone" {
+  set_time_limit(180s)
+  var summer = even_summer()
+  for id in 0..6 { summer.inspect(id) }
+  tab = open_game(summer)
+  tab.click("Feed flakes")
+  for opener in ["Guide", "Record", "Start over", "Fry 0"] {
+    for step in ["Fry 6", opener] { tab.click(step) }
+    tab.press("u")
+
+    // The refusal's toast can still take the focus, and loses it on being dismissed.
+    tab.press_in("Dismiss", "u")
+    tab.click("Dismiss")
+    tab.press("u")
+    expect saved_summer(tab).meal() == :flakes
+    tab.press("escape")
+  }
+
+  tab.press("u")
+  expect saved_summer(tab).meal() is none
+}
+
+test "U undoes nothing unseen, and only one move when it's held down" {
+  set_time_limit(120s)
+  tab = open_village(village_in(even_summer(), 2))
+  tab.resize(390, 740)
+  for step in ["Feed flakes", "Offer all but keepers"] { tab.click(step) }
+  tab.type("Which summer", "Summer 1")
+  tab.press_in("Back to this summer", "u")
+  tab.click("Back to this summer")
+  expect tab.count(css(".plan-offer")) == 40
+
+  tab.focus("End the week")
+  expect not is_in_view(tab, css("#undo-note"), 740)
+  tab.key_down("u")
+  tab.key_repeat("u")
+  tab.key_up("u")
+  expect is_in_view(tab, css("#undo-note"), 740)
+  expect marked(tab).is_empty() and tab.is_enabled("End the week")
 }
