@@ -56,6 +56,8 @@ pub fn Water.scatter_food(edit self) {
   }
 }
 
+pub fn Water.clear_food(edit self) { @crumbs.clear() }
+
 pub fn Water.splash(edit self, at: Point) { @ripples.push(Ripple { at }) }
 
 // The reach is generous, since a fish is a small thing and keeps moving. A `favored` fish that's in

@@ -43,6 +43,7 @@ pub view Garden() {
       setting={:garden}
       residents={@residents}
       meal={game.summer.meal()}
+      meals_served={game.summer.meals.size}
       noticed={edit @noticed}
       on.pick={use_tool(value)}
     />

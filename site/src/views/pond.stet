@@ -11,6 +11,7 @@ pub view PondCanvas(
   residents: List<Resident>,
   edit noticed: Int?,
   meal: Food? = none,
+  meals_served: Int = 0,
   on.pick: Int,
 ) {
   var stage = Stage(setting)
@@ -18,10 +19,11 @@ pub view PondCanvas(
   // A click can't go by `noticed`, which a card clears as the press takes its focus away.
   var pointed_at: Int? = none
 
+  // The count falls when a meal is undone. Ending a week leaves it alone, and the crumbs too.
   task scatter_food {
-    restart on meal
+    restart on meals_served
 
-    if meal is some(food) { @stage.scatter(food) }
+    if meal is some(food) { @stage.scatter(food) } else { @stage.water.clear_food() }
   }
 
   fn run(canvas: HTMLCanvasElement) {

@@ -143,15 +143,19 @@ test "the red fish that was let go swims, full grown, in Old Bram's pond" {
   expect tab.texts(css(".noticed .name")) == ["Fry 20"]
 }
 
+fn open_water(tab: BrowserTab) -> List<TestColor> {
+  wait(1s)
+  List.filled_by(
+    1100,
+    i => tab.color_at(css(".pond"), F64(160 + i % 50 * 11), F64(100 + i / 50 * 11)),
+  )
+}
+
 // The pixels at 1,100 points in the open water, once every fish has been given these genes.
 fn pixels_with(take summer: Summer, genes: Genes) -> List<TestColor> {
   for id in 0..40 { summer = with_fish(summer, id, fish => fish.genes = genes) }
   tab = open_game(summer)
-  wait(1s)
-  pixels = List.filled_by(
-    1100,
-    i => tab.color_at(css(".pond"), F64(160 + i % 50 * 11), F64(100 + i / 50 * 11)),
-  )
+  pixels = open_water(tab)
   tab.close()
   pixels
 }
@@ -177,4 +181,19 @@ test "at summer's end the slowest fish swims as clear of bronze as the quickest"
   set_time_limit(180s)
   slow = with_pigment(some_genes(1), 100, it => it.skin(10).count(shade => shade == :bronze) > 50)
   expect differing_pixels(scored_summer(0), slow, Genes { ..slow, pace: 180 }) == 0
+}
+
+fn has_bloodworms(tab: BrowserTab) -> Bool {
+  open_water(tab).any(color => (color.r, color.g, color.b) == (240, 102, 122))
+}
+
+test "a meal that's undone leaves the water, and one that isn't stays to be eaten" {
+  set_time_limit(180s)
+  tab = open_game(even_summer())
+  tab.click("Feed bloodworms")
+  expect has_bloodworms(tab)
+  tab.click("Undo")
+  expect not has_bloodworms(tab)
+  for step in ["Feed bloodworms", "End the week"] { tab.click(step) }
+  expect has_bloodworms(tab)
 }
