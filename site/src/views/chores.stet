@@ -2,12 +2,13 @@
 import icons { Icon }
 import ../game
 import ../rules/calendar { last_week }
+import ../rules/fish { is_granted }
 import ../rules/growth { Food, growth_rate }
 import ../rules/neighbors { callers }
 import ../rules/summer { inspections_a_week }
 import ./lineage { Parents }
 import ./news { News }
-import ./wishes { Wishes }
+import ./wishes { Wishes, a_clear }
 
 pub view Chores() {
   <aside class="chores" aria-label="This week">
@@ -78,7 +79,14 @@ view Giving() {
     } else {
       <ul class="callers">
         for neighbor in callers(game.summer.week) {
-          <li><strong>{neighbor.title}</strong> " wants {neighbor.taste}."</li>
+          <li>
+            <strong>{neighbor.title}</strong>
+            if is_granted(game.summer.brood, neighbor) {
+              " wants {neighbor.taste}."
+            } else {
+              " wants {a_clear(neighbor.wish(game.year))} first, then {neighbor.taste}."
+            }
+          </li>
         }
       </ul>
       <p class="offers">

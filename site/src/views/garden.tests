@@ -11,8 +11,10 @@ test "offered fish go to the neighbors who like them, and leave the pond" {
   tab = open_game(with_fish(even_summer(), 3, fish => fish.genes.tail = 110))
   tab.click("Offer")
   for name in ["Fry 3", "Fry 1", "Fry 8"] { tab.click(name) }
-  expect tab.texts(css(".callers li"))
-    == ["Old Bram wants the biggest fish.", "Little Pia wants the longest tail."]
+  expect tab.texts(css(".callers li")) == [
+    "Old Bram wants a clear Ember first, then the biggest fish.",
+    "Little Pia wants a clear Two-step first, then the longest tail.",
+  ]
   expect tab.is_visible("3 on offer. They'll take up to 6 this week.")
   expect tab.texts(css(".forecast dd")) == ["60% full", "100%"]
   pass_week(tab)

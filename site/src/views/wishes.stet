@@ -64,6 +64,10 @@ pub fn wish_of(neighbor: Neighbor, variety: Variety) -> Text {
   "{neighbor.title}'s wish for {article(variety)}{variety.label}"
 }
 
+pub fn a_clear(variety: Variety) -> Text {
+  if article(variety).is_empty() { "clear {variety.label}" } else { "a clear {variety.label}" }
+}
+
 table article(variety: Variety) -> Str {
   :ember           => "an "
   :stepping_stones => ""

@@ -29,6 +29,10 @@ test "the forecast expects this summer's wish, and the news says which fish gran
   for id in 0..6 { make_clear(edit summer, id, :ember, length: 160) }
   make_clear(edit summer, 6, :snow, length: 80)
   tab = open_village(village_in(summer, 2))
+  expect tab.texts(css(".callers li")) == [
+    "Old Bram wants a clear Snow first, then the biggest fish.",
+    "Little Pia wants clear Stepping stones first, then the longest tail.",
+  ]
   tab.click("Offer all but keepers")
   expect tab.texts(css(".forecast dd"))[0] == "100% full"
   expect tab.texts(css(".yield"))[1] == "89% growth"
@@ -54,5 +58,22 @@ test "the first summer's wishes are open again in the fourth, and its favors hav
     "Dr. Whitlock: Snow Open · Calls in week 2 · Owes 1 favor",
     "Little Pia: Two-step Open · Calls this week · Owes 2 favors",
     "Old Bram: Ember Open · Calls this week · Owes 1 favor",
+  ]
+}
+
+test "a caller's wish is named before their taste, until it's granted" {
+  set_time_limit(120s)
+  var summer = thinned_to(10, 8)
+  make_clear(edit summer, 0, :ember)
+  summer.set_plan(0, :offer)
+  tab = open_game(summer)
+  expect tab.texts(css(".callers li")) == [
+    "Dr. Whitlock wants a clear Snow first, then the most white showing.",
+    "Old Bram wants a clear Ember first, then the biggest fish.",
+  ]
+  pass_week(tab)
+  expect tab.texts(css(".callers li")) == [
+    "Old Bram wants the biggest fish.",
+    "Little Pia wants a clear Two-step first, then the longest tail.",
   ]
 }
