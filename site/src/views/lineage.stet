@@ -51,6 +51,16 @@ pub view Spawning() {
     @guest = pick
     @is_borrowing = false
     choose(pick)
+    show_guest()
+  }
+
+  // The card, the button and its price are one below another, so showing the ends shows all three.
+  action show_guest() {
+    restart if running
+
+    await next_draw()
+    Window.scroll_into_view("price")
+    Window.scroll_into_view("guest")
   }
 
   <section>
@@ -67,7 +77,7 @@ pub view Spawning() {
         <Candidate pick={pick} is_chosen={@chosen.has(pick)} on.pick={choose(pick)}/>
       }
       if @guest is some(pick) {
-        <Candidate pick={pick} is_chosen={@chosen.has(pick)} on.pick={choose(pick)}/>
+        <Candidate id="guest" pick={pick} is_chosen={@chosen.has(pick)} on.pick={choose(pick)}/>
       }
     </div>
     if @debtors.is_empty() {
@@ -91,7 +101,7 @@ pub view Spawning() {
       "Hatch forty more"
     </button>
     for lender in @chosen.filter_map(pick => game.village.fish(pick).owner()) {
-      <small class="price">"Hatching spends one of {lender.title}'s favors."</small>
+      <small id="price" class="price">"Hatching spends one of {lender.title}'s favors."</small>
     }
   </section>
 }
@@ -136,7 +146,7 @@ view Borrowing(debtors: List<Neighbor>, chosen: List<Pick>, on.pick: Pick, on.cl
   </dialog.Dialog>
 }
 
-view Candidate(pick: Pick, is_chosen: Bool, on.pick) {
+view Candidate(pick: Pick, is_chosen: Bool, on.pick, ...button) {
   live fish = game.village.fish(pick)
   live card = judge(@fish.look(summers_end))
   live origin = @fish.owner().map(owner => "{owner.title}'s, of summer {pick.year}")
@@ -155,6 +165,7 @@ view Candidate(pick: Pick, is_chosen: Bool, on.pick) {
     aria-description={@facts.join(", ")}
     aria-pressed={is_chosen}
     on.click={on.pick()}
+    ...
   >
     <Breeder name={@fish.name} genes={@fish.genes}/>
     for fact in @facts { <small>{fact}</small> }

@@ -1,6 +1,6 @@
 import json
 import test_tabs { css, role }
-import ../keeper { open_game, open_village, saved_summer, saved_village, shade_on }
+import ../keeper { is_in_view, open_game, open_village, saved_summer, saved_village, shade_on }
 import ../rules/genes { made_plain }
 import ../rules/granting { with_wishes }
 import ../rules/reckoning { scored_summer }
@@ -112,4 +112,16 @@ test "a tab that's choosing a fish to borrow follows another that starts over" {
   for step in ["Breed Kite", "Borrow a parent"] { tab.click(step) }
   tab.store(:local, "comets", json.encode(Village(5)))
   expect tab.is_visible("Week 1 of 10") and tab.count(role(:dialog)) == 0
+}
+
+test "picking a fish to borrow brings its card and the button that hatches into view" {
+  set_time_limit(180s)
+  tab = open_village(two_kites())
+  her_fish = "Breed Fry 13, Little Pia's, of summer 2"
+  for (width, height) in [(1280, 720), (390, 740), (320, 568), (740, 360), (900, 600)] {
+    tab.resize(width, height)
+    for step in ["Borrow a parent", her_fish] { tab.click(step) }
+    expect is_in_view(tab, her_fish, height) and is_in_view(tab, "Hatch forty more", height)
+    tab.reload()
+  }
 }
