@@ -8,7 +8,7 @@ import ./rules/summer { FishId }
 import ./rules/village { Move, Pick, Village }
 
 var first_village = Village(new_seed())
-pub var history = History(:page_opened)
+pub var history = History(:hatched_or_loaded)
 
 // Undo mustn't erase what another tab has done.
 live saved =
@@ -51,7 +51,7 @@ pub fn spawn(mother: Pick, father: Pick) { play(:spawn(mother, father, new_seed(
 
 pub fn start_over() {
   @saved.set(Village(new_seed()))
-  @history = History(:brood_hatched)
+  @history = History(:hatched_or_loaded)
 }
 
 pub fn undo() {

@@ -5,7 +5,7 @@ import ./village { Move }
 pub data Step { move: Move, before: Choices }
 
 // What Undo can't go back past.
-pub type Barrier = page_opened | week_ended | brood_hatched | other_tab_played
+pub type Barrier = hatched_or_loaded | week_ended | other_tab_played
 
 pub type History {
   steps: List<Step> = [],
@@ -23,7 +23,7 @@ pub fn History.note(edit self, move: Move, before: Summer, after: Summer) {
   match move {
     :restore(_) => @just_undone = @steps.pop()
     :end_week => self = History(:week_ended)
-    :spawn(_, _, _) => self = History(:brood_hatched)
+    :spawn(_, _, _) => self = History(:hatched_or_loaded)
     else => if after.choices() != before.choices() {
       @steps.push(Step { move, before: before.choices() })
       @just_undone = none

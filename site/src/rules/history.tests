@@ -11,7 +11,7 @@ fn play(edit village: Village, edit history: History, moves: [Move]) {
 }
 
 test "however many moves a week has had, each can be undone, latest first" {
-  var village = village_in(even_summer()), history = History(:page_opened)
+  var village = village_in(even_summer()), history = History(:hatched_or_loaded)
   marks =
     List.filled_by(1100, i => Move.toggle_plan(i % 7, if i % 3 == 0 { :keep } else { :offer }))
   var summers = List<Summer>()
@@ -29,13 +29,13 @@ test "however many moves a week has had, each can be undone, latest first" {
 }
 
 test "ending a week, or hatching a brood, leaves nothing to undo" {
-  var village = village_in(even_summer()), history = History(:page_opened)
+  var village = village_in(even_summer()), history = History(:hatched_or_loaded)
   play(edit village, edit history, [:set_plan(3, :keep), :feed(:flakes), :end_week])
   expect history.latest() is none and history.barrier == :week_ended
 
   village = village_in(scored_summer(0))
   play(edit village, edit history, [:spawn(Pick { year: 1, id: 0 }, Pick { year: 1, id: 1 }, 9)])
-  expect history.latest() is none and history.barrier == :brood_hatched
+  expect history.latest() is none and history.barrier == :hatched_or_loaded
 }
 
 test "the choices of a week that's over can't be restored" {

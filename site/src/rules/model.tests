@@ -264,7 +264,7 @@ test "a summer agrees with a plain model, and can be saved and read back in any 
 ) {
   set_time_limit(180s)
   var village = village_in(Village(seed).summer, year), model = model_of(village, year)
-  var history = History(:page_opened)
+  var history = History(:hatched_or_loaded)
   for chores in rounds {
     for (chore, undos) in chores {
       for move in moves_for(chore) { play_both(edit village, edit history, edit model, move) }
@@ -286,7 +286,7 @@ test "summers in which the fish are offered late agree with the model, and grant
   var granted = 0
   for seed in 0..4 {
     var village = village_in(Village(seed).summer, year), model = model_of(village, year)
-    var history = History(:page_opened)
+    var history = History(:hatched_or_loaded)
     for week in 1..=10 {
       if week >= 7 {
         play_both(edit village, edit history, edit model, :offer_undecided)

@@ -58,10 +58,9 @@ table marking(had: Plan, picked: Plan) -> Str {
 }
 
 table why_no_undo(barrier: Barrier) -> Str {
-  :page_opened      => "No meal or mark to undo since the page opened."
-  :week_ended       => "No meal or mark to undo. Last week is final."
-  :brood_hatched    => "No meal or mark to undo. A new brood is final."
-  :other_tab_played => "No meal or mark to undo since another tab played."
+  :hatched_or_loaded => "No meal or mark to undo since hatching or reloading."
+  :week_ended        => "No meal or mark to undo. Last week is final."
+  :other_tab_played  => "No meal or mark to undo since another tab played."
 }
 
 pub view Toolbar() {

@@ -14,10 +14,10 @@ test "an undone meal goes back in its tin, and the fish grow on the one that tak
   screen = tab.screen()
   tab.press("u")
   expect tab.is_disabled("Undo") and tab.screen() == screen
-  expect tab.is_visible("No meal or mark to undo since the page opened.")
+  expect tab.is_visible("No meal or mark to undo since hatching or reloading.")
   tab.click("Feed bloodworms")
   expect tab.texts(css(".tins")) == ["Plenty", "2 left", "3 left"]
-  expect not tab.is_visible("No meal or mark to undo since the page opened.")
+  expect not tab.is_visible("No meal or mark to undo since hatching or reloading.")
   tab.click("Undo")
   expect tab.is_visible("Undid feeding bloodworms.") and tab.is_disabled("Undo")
   expect tab.texts(css(".tins")) == ["Plenty", "3 left", "3 left"]
@@ -123,7 +123,7 @@ test "Undo stops at the end of a week and at starting over, and says so" {
 
   for step in ["Fry 4", "Fry 5", "Undo", "Start over", "Empty the ponds"] { tab.click(step) }
   expect tab.is_disabled("Undo")
-  expect tab.texts(css("#undo-note")) == ["No meal or mark to undo. A new brood is final."]
+  expect tab.texts(css("#undo-note")) == ["No meal or mark to undo since hatching or reloading."]
 }
 
 test "of two tabs, only the one that played last can undo, and only its own moves" {
