@@ -172,7 +172,7 @@ test "whatever was saved, the page says that it's lost just when it has been rep
   if was_replaced { expect tab.stored(:local, "comets.unread") == text }
 }
 
-test "the guide shows what each pattern is worth, and explains the wishes" {
+test "the guide shows what each pattern is worth, and explains the wishes and Undo" {
   set_time_limit(120s)
   tab = open_game(even_summer())
   tab.click("Guide")
@@ -182,6 +182,9 @@ test "the guide shows what each pattern is worth, and explains the wishes" {
     "Only a clear fish will do.",
     "Wishes come first.",
     "Each wish earns 15 points and a favor.",
+    "A slip can be taken back.",
+    "What you've seen stays seen.",
+    "It remembers only this visit.",
   ]
   tab.click("Close")
   expect tab.count(role(:dialog)) == 0

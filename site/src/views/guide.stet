@@ -48,6 +48,24 @@ pub view Guide(on.close) {
         "The borrowed fish stays there."
       </p>
     </div>
+    <h3>"Undo"</h3>
+    <div class="lore">
+      <p>
+        <strong>"A slip can be taken back. "</strong>
+        "Undo takes back this week's meal and marks, a move at a time, latest first. Your marks, your "
+        "tins and the forecast are then as they were. There's no redo."
+      </p>
+      <p>
+        <strong>"What you've seen stays seen. "</strong>
+        "Undo passes over looks in the bowl, which stay spent and keep their sketches. It can't take "
+        "back the end of a week, a hatching or starting over."
+      </p>
+      <p>
+        <strong>"It remembers only this visit. "</strong>
+        "What you undo is saved. But after a reload, or once you've played in another tab, there's "
+        "nothing left to take back."
+      </p>
+    </div>
     <h3>"What the judges look for"</h3>
     <p class="muted">
       "A grown fish earns up to 50 points for its pattern, 30 for its size and 20 for its tail."
@@ -66,7 +84,9 @@ pub view Guide(on.close) {
       <kbd>"K"</kbd>
       " and "
       <kbd>"O"</kbd>
-      " switch between Inspect, Keep and Offer."
+      " switch between Inspect, Keep and Offer. "
+      <kbd>"U"</kbd>
+      " is Undo, except while a dialog is open."
     </p>
   </dialog.Dialog>
 }
