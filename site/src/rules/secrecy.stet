@@ -47,6 +47,7 @@ pub proof fn forecasts_tell_nothing_hidden(one: Summer, other: Summer, food: Foo
   claim one.obstacle() == other.obstacle() and one.most_gifts() == other.most_gifts()
   claim one.inspections_left() == other.inspections_left()
   claim one.wishing() == other.wishing()
+  claim one.choices() == other.choices()
 
   prove one.pail() == other.pail()
   prove every neighbor: Neighbor {
@@ -99,6 +100,13 @@ pub fn marking_all_tells_nothing(
   claim result and differ_only_in_color(one, other)
 
   refusal_of(() => one.change_plans(from, to)) == refusal_of(() => other.change_plans(from, to))
+}
+
+pub fn undoing_tells_nothing(edit one: Summer, edit other: Summer, earlier: Choices) -> Bool {
+  proved require differ_only_unseen(one, other)
+  claim result and differ_only_in_color(one, other)
+
+  refusal_of(() => one.restore(earlier)) == refusal_of(() => other.restore(earlier))
 }
 
 pub fn a_week_tells_nothing(edit one: Summer, edit other: Summer, year: Year) -> Bool {

@@ -228,16 +228,74 @@ pub fn Summer.change_plans(edit self, from: Plan, to: Plan) {
 pub data Choices { week: Week, is_fed: Bool, plans: List<Plan> } where plans.size == brood_size
 
 pub fn Summer.choices(self) -> Choices {
+  claim result.week == @week and result.is_fed == (@meals.size == @week)
+  claim every id, fish in @brood { result.plans[id] == fish.plan }
+
   Choices { week: @week, is_fed: @meal() is not none, plans: @brood.map(fish => fish.plan) }
 }
 
 // Goes back to the choices of earlier in this week. A meal that came since returns to its tin.
 pub fn Summer.restore(edit self, earlier: Choices) {
+  claim never panics
+  claim succeeds == (not @is_over() and earlier.week == @week)
+  claim if fails { identical(self, old self) } else { is_restored(self, old self, earlier) }
+
+  // It's no way to get another look, or to lose a sketch.
+  claim @inspections_left() == old @inspections_left()
+  claim every id, fish in old @brood { @brood[id].inspection == fish.inspection }
+
   if @is_over() or earlier.week != @week { fail Refusal.too_late }
   if not earlier.is_fed and @meal() is not none { _ = @meals.pop() }
   for id in 0..brood_size {
     if @brood[id].is_home() { @set_plan(id, earlier.plans[id]) }
   }
+}
+
+pub spec fn is_restored(now: Summer, before: Summer, earlier: Choices) -> Bool {
+  now.week == before.week
+    and now.meals
+      == (if earlier.is_fed { before.meals[..] } else { before.meals[..before.week - 1] })
+    and every id, fish in before.brood {
+      now.brood[id] == if fish.is_home() { Fish { ..fish, plan: earlier.plans[id] } } else { fish }
+    }
+}
+
+// The fish may have been fed since, and those at home marked or sketched. Nothing else has changed.
+pub spec fn is_later_in_week(now: Summer, before: Summer) -> Bool {
+  now.week == before.week
+    and now.meals.size >= before.meals.size
+    and (every past, meal in before.meals { now.meals[past] == meal })
+    and every id, fish in before.brood {
+      (plan, inspection) = (now.brood[id].plan, now.brood[id].inspection)
+      now.brood[id] == if fish.is_home() { Fish { ..fish, plan, inspection } } else { fish }
+    }
+}
+
+// Every mark and every meal is the same, and all else but the sketches.
+pub spec fn is_as_it_was(now: Summer, before: Summer) -> Bool {
+  is_later_in_week(now, before)
+    and now.meals.size == before.meals.size
+    and every id, fish in before.brood { now.brood[id].plan == fish.plan }
+}
+
+// Then so are the tins, the forecast, and the gifts that it goes by.
+pub proof fn sketches_change_no_forecast(now: Summer, before: Summer, food: Food, year: Year) {
+  require is_as_it_was(now, before)
+  claim now.tins_left(food) == before.tins_left(food) and now.meal() == before.meal()
+  claim now.gifts(year) == before.gifts(year)
+  claim now.crowding(food, year) == before.crowding(food, year)
+  claim now.obstacle() == before.obstacle()
+
+  prove now.meals == before.meals
+  prove now.pail() == before.pail()
+  prove every neighbor: Neighbor {
+    is_granted(now.brood, neighbor) == is_granted(before.brood, neighbor)
+  }
+
+  prove now.wishing() == before.wishing()
+  prove now.most_gifts() == before.most_gifts()
+  prove now.gifts(year) == before.gifts(year)
+  prove now.staying_lengths(year) == before.staying_lengths(year)
 }
 
 fn Summer.check_in_reach(self, id: FishId) {

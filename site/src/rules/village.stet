@@ -9,7 +9,7 @@ import ./hatching { Seeds }
 import ./neighbors { Neighbor }
 import ./summer {
   Choices, FishId, Refusal, Summer, are_same_fish, brood_size, grants_only_true_wishes,
-  is_possible_brood, moves_only_offers,
+  is_later_in_week, is_possible_brood, is_restored, moves_only_offers,
 }
 
 pub data Parent { name: Text, genes: Genes, lender: Neighbor? = none }
@@ -132,6 +132,16 @@ pub fn Village.play(edit self, move: Move, seen: Summer) {
   // goes back to before it was marked.
   claim every id, fish in old @summer.brood {
     if fish.plan == :keep and not move.may_unmark(id) { @summer.brood[id].plan == :keep }
+  }
+
+  // Only ending a week and hatching change more than the meal, the marks and the sketches.
+  claim if fails or move is not (:restore(_) | :end_week | :spawn(_, _, _)) {
+    is_later_in_week(@summer, old @summer) and (fails or not @summer.is_over())
+  }
+
+  claim if move is :restore(earlier) and old @summer == seen {
+    succeeds == (not seen.is_over() and earlier.week == seen.week)
+      and (fails or is_restored(@summer, old @summer, earlier))
   }
 
   // Only hatching spends a favor, and only one of this summer's wishes earns one.
