@@ -11,7 +11,7 @@ Each week:
    pond, and of duckweed, which suits a crowded one.
 2. **Inspect up to six** in the bowl, by picking a fish in the pond or its card. The card keeps a
    sketch of what you saw.
-3. **Mark fish to keep or to offer,** and end the week. The keys I, K and O switch tools.
+3. **Mark fish to keep or to offer,** and end the week. The keys I, K and O switch tools, and U undoes.
 
 At summer's end you visit the four neighbors, and see each fish beside the fry that you gave away.
 Then you can breed two of your six, or one of them and a borrowed fish, and begin again. The game is
@@ -85,9 +85,9 @@ A fish records its own pond, so it can't be in two or in none.
   once. Every brood, of this summer or an earlier one, has forty fish with different names. No move
   loses or swaps one. Hatching the next brood moves your six to the millpond, and leaves every other
   fish where it is, borrowed or not. During a summer, no move changes the pond of a fish that wasn't
-  already on offer, and a fish that's marked to keep stays so unless you pick it. Exactly six are
-  left at the end. Only three things write the saved game: a move, opening the page, and Start over,
-  which waits for a yes.
+  already on offer, and a fish that's marked to keep stays so unless you pick it, or undo back to
+  when it wasn't. Exactly six are left at the end. Only three things write the saved game: a move,
+  which may be an Undo, opening the page, and Start over, which waits for a yes.
 - **Proved:** A move is refused, and changes nothing, if the summer isn't the one that it was chosen
   in, as when a tab has fallen behind another.
 - **Only tested:** That the page lists each fish once, that it gives each move the summer on the
@@ -115,7 +115,7 @@ Of each fish, their code is given only a `Look`, which has the shades that show,
 - **Proved:** Nothing that shows gives the hidden colors away. Hatch a brood with other patterns,
   and each fry has the same name, length, tail, vigor, pace and bronze. Repaint the fish under their
   bronze, and their looks and the forecast stay the same, as does all that comes of feeding,
-  inspecting, marking or ending the week, including which wishes are granted.
+  inspecting, marking, undoing or ending the week, including which wishes are granted.
 - **Only tested:** The proof about hatching varies the seed that patterns are drawn from, and holds
   still the seed for everything else. That those two are unrelated is tested on 8,000 fry. Also only
   tested are each neighbor's taste, whose turn it is, ties, and that the page reads and looks the
@@ -138,6 +138,18 @@ from those.
 - **Only tested:** The table of wishes, which variety a pattern is, that wishes are taken in calling
   order, and that each row of the record has its own summer's points and wishes. So is all that the
   page shows of them, that its forecast goes by this summer's wishes, and that choosing spends nothing.
+
+### Undo puts things back exactly, and gives nothing extra
+
+- **Proved:** A move that changes a mark or the meal is the next to be undone, and any other within
+  the week is passed over. Ending a week or hatching leaves nothing to undo. Whatever moves, looks and
+  Undos came between in that tab, undoing a move isn't refused, and leaves the marks, the tins and the
+  forecast as they were before it.
+- **Proved:** Undo changes nothing but marks and this week's meal, so it keeps every sketch and the
+  count of looks left. Each week that's over had one meal, and no week has more than six sketches.
+- **Only tested:** That the page tells the history of each move, and empties it on a reload, on Start
+  over and when another tab plays. So are the button, the key, what they say, and the crumbs that
+  leave the water.
 
 ### A saved game can always be played on
 
@@ -165,7 +177,7 @@ lower growth rate, a score is from 0 to 100, and the ranking runs from the highe
 Only tested: that each button makes the right move and each move reaches its rule, that a click in
 the pond goes to the fish that's named, the figures for crowding and growth, how a pattern is
 inherited and named, the verdict's totals, swimming, the keyboard, and fitting a phone. Generated
-summers are compared, move by move, with a plain model that has its own figures, tastes and turns.
+summers are compared, move by move, with a plain model that has its own figures, tastes, turns and Undo.
 The scenery has only been looked at.
 
 ## What the brief left open
@@ -202,6 +214,7 @@ The scenery has only been looked at.
 
 - `site/src/rules/` is the game and its claims, with no vars or views. Start at `summer.stet`.
   Wishes are in `neighbors.stet`, favors in `village.stet`, and totals in `record.stet`.
+  What Undo can take back is in `history.stet`.
   The proofs about hidden colors are in `secrecy.stet`, and the plain model is `model.tests`.
 - `site/src/scene/` moves and paints the fish, the ponds and the bowl. It's never given a fish's genes.
 - `site/src/views/` has the screens, and `site/src/game.stet` has the saved state.
