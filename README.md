@@ -74,8 +74,9 @@ Each summer, each neighbor wishes for one variety. The table repeats every three
 
 ## The rules that it keeps
 
-The proofs are about the game's rules, and stop short of what the page draws. That's only tested, by
-reading its text and pixels back in Chromium.
+The proofs are about the game's rules, and stop short of the page. That each button and key reaches
+the right rule is only tested. So is what the page draws, by reading its text and pixels back in
+Chromium. A *move* here is a meal, a look, a mark, an Undo, the end of a week or a hatching.
 
 ### Every fish hatched is in exactly one pond
 
@@ -84,14 +85,14 @@ A fish records its own pond, so it can't be in two or in none.
 - **Proved:** A pond's list has just the fish that name it, and the final ranking has each fish
   once. Every brood, of this summer or an earlier one, has forty fish with different names. No move
   loses or swaps one. Hatching the next brood moves your six to the millpond, and leaves every other
-  fish where it is, borrowed or not. During a summer, no move changes the pond of a fish that wasn't
-  already on offer, and a fish that's marked to keep stays so unless you pick it, or undo back to
-  when it wasn't. Exactly six are left at the end. Only three things write the saved game: a move,
-  which may be an Undo, opening the page, and Start over, which waits for a yes.
-- **Proved:** A move is refused, and changes nothing, if the summer isn't the one that it was chosen
-  in, as when a tab has fallen behind another.
-- **Only tested:** That the page lists each fish once, that it gives each move the summer on the
-  screen and saves just what comes of it, and that opening it keeps a saved game and saves a new one.
+  fish where it is, borrowed or not.
+- **Proved:** During a summer, only a fish that's already on offer can leave, and exactly six are
+  left at the end. A fish keeps its star unless you pick it, or undo back to before it had one.
+- **Proved:** The game is saved only by a move, by opening the page, or by Start over, which waits
+  for a yes. A move is refused, and changes nothing, if this summer has changed since you saw it, as
+  when another tab has played.
+- **Only tested:** That the page lists each fish once, checks each move against what's on the screen,
+  saves just what comes of it, and on opening keeps a saved game or saves a new one.
   Two tabs are tested taking turns, and with one missing the other's saves.
 
 ### A patch already uncovered always agrees with the adult pattern
@@ -107,19 +108,18 @@ A fish records its own pond, so it can't be in two or in none.
 
 ### Neighbors choose by what is visible that day
 
-Of each fish, their code is given only a `Look`, which has the shades that show, a length and a tail.
+Of each fish, their code is given only the colors that show, its length and its tail.
 
 - **Proved:** Two summers that look alike, with the same wishes open, get the same choices, and
   ending a week moves fish by those choices alone. A fish goes only to one of that week's callers.
   On an ordinary turn, they like it at least as well as any that's left on offer.
 - **Proved:** Nothing that shows gives the hidden colors away. Hatch a brood with other patterns,
   and each fry has the same name, length, tail, vigor, pace and bronze. Repaint the fish under their
-  bronze, and their looks and the forecast stay the same, as does all that comes of feeding,
-  inspecting, marking, undoing or ending the week, including which wishes are granted.
-- **Only tested:** The proof about hatching varies the seed that patterns are drawn from, and holds
-  still the seed for everything else. That those two are unrelated is tested on 8,000 fry. Also only
-  tested are each neighbor's taste, whose turn it is, ties, and that the page reads and looks the
-  same whichever colors are hidden.
+  bronze, and nothing differs until a repainted patch is uncovered: not how they look, the forecast,
+  what a move does, or which wishes are granted.
+- **Only tested:** That the luck which gives a fry its pattern is unrelated to the luck which gives
+  it the rest, on 8,000 fry. So are each neighbor's taste, who calls in which week, whose turn it is,
+  ties, and that the page reads and looks the same whichever colors are hidden.
 
 ### A neighbor owes the wishes granted, less the parents lent
 
@@ -129,27 +129,31 @@ from those.
 - **Proved:** A wish is granted only by an offered fish as it leaves, with no bronze, and of the
   variety that its taker wishes for that summer. Each is granted once at most, and never taken back.
   If a fish on offer would grant a caller's open wish, it's granted, unless other wishes took that
-  fish or used up the week's limit. Any such fish that they'd have liked better went for another wish.
+  fish or used up the week's limit. Of the fish that would grant it, they take their favorite that
+  no other wish took.
 - **Proved:** Granting a wish adds one to that neighbor's favors, hatching from their fish takes one
   away, and no other move changes them. They're never below none. Hatching needs one of your six,
   and either another or a fish whose owner owes you.
 - **Proved:** A summer's total is its points and 15 for each wish granted. The record has a row for
   each finished summer, and the best is the earliest with the highest total.
+- **Only tested:** That the week's limit is a full six, when you have them to spare. Before week 10,
+  it's proved only that no more than six go.
 - **Only tested:** The table of wishes, which variety a pattern is, that wishes are taken in calling
   order, and that each row of the record has its own summer's points and wishes. So is all that the
   page shows of them, that its forecast goes by this summer's wishes, and that choosing spends nothing.
 
 ### Undo puts things back exactly, and gives nothing extra
 
-- **Proved:** A move that changes a mark or the meal is the next to be undone, and any other within
-  the week is passed over. Ending a week or hatching leaves nothing to undo. Whatever moves, looks and
-  Undos came between in that tab, undoing a move isn't refused, and leaves the marks, the tins and the
-  forecast as they were before it.
+- **Proved:** The latest move that changed a mark or the meal is the next to be undone. Ending a
+  week or hatching leaves nothing to undo. Undoing a move leaves the marks, the tins and the forecast
+  as they were before it, whatever else you've done in that tab and week.
 - **Proved:** Undo changes nothing but marks and this week's meal, so it keeps every sketch and the
-  count of looks left. Each week that's over had one meal, and no week has more than six sketches.
-- **Only tested:** That the page tells the history of each move, and empties it on a reload, on Start
-  over and when another tab plays. So are the button, the key, what they say, and the crumbs that
-  leave the water.
+  count of looks left. Each week that's over had one meal, and at most six fish are sketched in a
+  week. Another look at one of those six is free.
+- **Only tested:** That the page remembers each move, puts back the right one when you press Undo or
+  U, and forgets them all on a reload, on Start over and when another tab plays.
+- **Only tested:** That the bowl stays shut for a seventh fish, that Undo says what it took back,
+  and that an undone meal's crumbs leave the water.
 
 ### A saved game can always be played on
 
@@ -169,16 +173,15 @@ from those.
 
 ### The rest
 
-It's proved just when feeding, inspecting, marking and breeding are refused, and what each changes.
+Proved: when feeding, inspecting, marking and breeding are allowed or refused, and what each changes.
 A brood is hatched from the two fish that you chose, and each fry has a pace within 25 of their
 exact average, a tail within 20 and a vigor within 1. No fish shrinks, a pond over 100% full has a
 lower growth rate, a score is from 0 to 100, and the ranking runs from the highest score down.
 
-Only tested: that each button makes the right move and each move reaches its rule, that a click in
-the pond goes to the fish that's named, the figures for crowding and growth, how a pattern is
-inherited and named, the verdict's totals, swimming, the keyboard, and fitting a phone. Generated
-summers are compared, move by move, with a plain model that has its own figures, tastes, turns and Undo.
-The scenery has only been looked at.
+Only tested: that a click in the pond goes to the fish that's named, that picking a fish again takes
+its mark away, the figures for crowding and growth, how a pattern is inherited and named, the
+verdict's totals, swimming, and fitting a phone. Generated summers are compared, move by move, with
+a plain model that has its own figures, tastes, turns and Undo. The scenery has only been looked at.
 
 ## What the brief left open
 
