@@ -54,3 +54,58 @@ break is only tested:
 - The week's limit on gifts is 0 until week 10, so that nobody takes a fish or is granted a wish.
 - The page's Undo restores the present marks and meal, and not the earlier ones.
 - The bowl opens for a seventh fish, although the look was refused.
+
+## 2027-01-08, of bb4ce9e (drawing, judging and the tour)
+
+This review looked where the one above didn't. One bug was found, in the drawing. No proved rule was
+seen to break, nothing panicked, and no saved game was harmed. The code hasn't changed since the
+review above, so its bug with U is still open.
+
+### Bug: after the browser's graphics restart, the pond is a smear and the sketches are blank
+
+- **Input:** Start a new game, inspect a fish and press "Keep it". Then have the browser restart its
+  graphics, as it does when a graphics driver resets. Here that was the DevTools command
+  `Browser.crashGpuProcess`, in Chromium started with `--enable-gpu --use-angle=swiftshader
+  --enable-unsafe-swiftshader --ignore-gpu-blocklist --enable-gpu-rasterization`.
+- **Right answer:** The pond and the sketch are drawn again. The browser gives every canvas back,
+  and says so with `contextrestored`. The game is played by looking at the fish, and README.md says
+  that a card keeps its sketch.
+- **What it did:** The water and the banks vanished, and each fish left a trail that was never
+  wiped. In 20 seconds the pond was a tangle in which no fish could be made out. The card's sketch
+  and the pictures of the wishes were blank. It was still so after ending the week, and the page said
+  nothing. A restart in week 10 did the same. A reload mends it, but leaves nothing to undo.
+
+### For the owner to decide
+
+- **A second tap on a fish to borrow can hatch the brood, which is final.** At 375 × 667 or
+  390 × 740, choose one of your six, press "Borrow a parent", and tap the foot of the last card.
+  "Hatch forty more" comes to lie under the finger. A quick double tap is ignored, but a second tap
+  0.6 seconds after the first hatched the brood and spent the favor. Likewise, a slow second tap on
+  "End the week", at the foot of a phone's window, spent one of the next week's looks.
+- **A wish may be one that no play can grant, and nothing says so.** In 5 of the 8 summers when
+  Dr. Whitlock wished for a Red cap, the brood had none that was clear by week 10. For Little Pia's
+  Stepping stones it was 4 of 8. Those parents weren't chosen for their patterns.
+- **The Guide doesn't say that small markings don't count.** A fish with four plain red markings was
+  judged a Two-step, which the Guide calls "Two red markings". That's 38 points in place of 45, and
+  it wouldn't grant a wish for Stepping stones. Markings of under eight patches are left out.
+- **Looking at an earlier summer forgets the parents that you've chosen.** Choose one and borrow
+  another, visit summer 1 by the menu, and come back. Neither is chosen, and the borrowed card is
+  gone. No favor is spent.
+- **At 320 × 568, the bowl can open scrolled past the fish.** Only the tail of a clear one showed,
+  until scrolled back. At 375 × 667 and up, it opened at the top.
+
+### What else was tried
+
+All of it was on the built page, in Chromium.
+
+- One game of 24 summers, with random offers, against a separate model of the colors, tastes, turns,
+  wishes and judging. All 816 gifts went to the right neighbor. Each of the 960 fish was in one pond
+  of the tour, with the right variety and points. The Record was right, and sorted both ways.
+- Sixteen games saved by the pages of 71c4463 and d7901a7, in their first and second summers. Each
+  opened unchanged, and the twelve that were in midsummer played on.
+- A whole summer and a hatching by keyboard alone, and each stop of the tour's slider. K after a
+  button was disabled, a dialog closed, or a toast appeared. Enter held down on a card.
+- Leaving the page and coming Back, and a frozen tab, while another tab played. Undo erased none of
+  the other tab's moves. Storage that's blocked, which the page reports.
+- The bowl, the Guide and the slider at 740 × 360, and those with borrowing and the Record at 320 × 568.
+- 150 visits to ponds and bowls, and three idle minutes, in which memory and drawing didn't pile up.
