@@ -1,0 +1,78 @@
+import test_tabs { BrowserTab, css, wait }
+import ../keeper { open_game, open_village, saved_village }
+import ../rules/reckoning { scored_summer }
+import ../rules/summer { even_summer }
+import ../rules/village { two_kites }
+import ../scene/point { Point }
+
+with test_tabs
+
+fn top_layer(tab: BrowserTab) -> Str {
+  if tab.count(css("dialog")) > 0 { "dialog" } else { "html" }
+}
+
+// Taps a point of the window, whatever is there.
+fn tap_at(tab: BrowserTab, at: Point) {
+  layer = css(top_layer(tab))
+  box = tab.bounding_box(layer)
+  tab.finger_down(layer, at.x - box.x, at.y - box.y)
+  tab.finger_up()
+}
+
+fn foot_of(tab: BrowserTab, target: Str) -> Point {
+  box = tab.bounding_box(target)
+  Point(box.x + box.width / 2.0, box.y + box.height - 12.0)
+}
+
+// Scrolls until the target ends this far down the window.
+fn scroll_until(tab: BrowserTab, target: Str, bottom: Int) {
+  tab.hover(target)
+  box = tab.bounding_box(target)
+  tab.scroll_by(target, 0.0, box.y + box.height - F64(bottom))
+}
+
+const last_card = css(".borrowing .pairing button:last-child")
+
+test "a slow second tap on a fish to borrow doesn't hatch the brood" {
+  set_time_limit(120s)
+  (width, height) = each((390, 740), (375, 667))
+  tab = open_village(two_kites())
+  tab.resize(width, height)
+  for step in ["Breed Kite", "Borrow a parent"] { tab.tap(step) }
+  tab.hover(last_card)
+  spot = foot_of(tab, last_card)
+  tap_at(tab, spot)
+  wait(600ms)
+  hatch = tab.bounding_box("Hatch forty more")
+  expect hatch.y < spot.y < hatch.y + hatch.height
+  tap_at(tab, spot)
+  expect saved_village(tab).year() == 2 and tab.is_visible("Summer's end")
+  expect tab.count(css(".pairing [aria-pressed=true]")) == 2
+  expect tab.texts(css(".wishes small"))[2] == "Owes 1 favor"
+
+  wait(2s)
+  tap_at(tab, spot)
+  expect tab.is_visible("Week 1 of 10") and saved_village(tab).favors(:pia) == 0
+}
+
+test "a slow second tap on the button that ends a week, or hatches, spends no look" {
+  set_time_limit(120s)
+  is_hatching = each(false, true)
+  tab = open_game(if is_hatching { scored_summer(25) } else { even_summer() })
+  tab.resize(390, 740)
+  steps: List<Text> = if is_hatching { ["Breed Fry 0", "Breed Fry 1"] } else { ["Feed flakes"] }
+  for step in steps { tab.tap(step) }
+  button = if is_hatching { "Hatch forty more" } else { "End the week" }
+  scroll_until(tab, button, 730)
+  spot = foot_of(tab, button)
+  tap_at(tab, spot)
+  wait(600ms)
+  tap_at(tab, spot)
+  expect tab.count(css(".bowl")) == 0 and tab.is_visible("6 looks in the bowl left")
+  expect tab.is_visible(if is_hatching { "Week 1 of 10" } else { "Week 2 of 10" })
+
+  // There was a card under the finger.
+  wait(400ms)
+  tap_at(tab, spot)
+  expect tab.count(css(".bowl")) == 1
+}
