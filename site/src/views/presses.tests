@@ -1,8 +1,8 @@
-import test_tabs { BrowserTab, css, wait }
+import test_tabs { BoundingBox, BrowserTab, css, wait }
 import ../keeper { open_game, open_village, saved_village }
 import ../rules/reckoning { scored_summer }
 import ../rules/summer { even_summer }
-import ../rules/village { two_kites }
+import ../rules/village { Village, two_kites, village_in }
 import ../scene/point { Point }
 
 with test_tabs
@@ -19,10 +19,7 @@ fn tap_at(tab: BrowserTab, at: Point) {
   tab.finger_up()
 }
 
-fn foot_of(tab: BrowserTab, target: Str) -> Point {
-  box = tab.bounding_box(target)
-  Point(box.x + box.width / 2.0, box.y + box.height - 12.0)
-}
+fn foot_of(box: BoundingBox) -> Point { Point(box.x + box.width / 2.0, box.y + box.height - 12.0) }
 
 // Scrolls until the target ends this far down the window.
 fn scroll_until(tab: BrowserTab, target: Str, bottom: Int) {
@@ -40,7 +37,7 @@ test "a slow second tap on a fish to borrow doesn't hatch the brood" {
   tab.resize(width, height)
   for step in ["Breed Kite", "Borrow a parent"] { tab.tap(step) }
   tab.hover(last_card)
-  spot = foot_of(tab, last_card)
+  spot = foot_of(tab.bounding_box(last_card))
   tap_at(tab, spot)
   wait(600ms)
   hatch = tab.bounding_box("Hatch forty more")
@@ -64,7 +61,7 @@ test "a slow second tap on the button that ends a week, or hatches, spends no lo
   for step in steps { tab.tap(step) }
   button = if is_hatching { "Hatch forty more" } else { "End the week" }
   scroll_until(tab, button, 730)
-  spot = foot_of(tab, button)
+  spot = foot_of(tab.bounding_box(button))
   tap_at(tab, spot)
   wait(600ms)
   tap_at(tab, spot)
@@ -75,4 +72,62 @@ test "a slow second tap on the button that ends a week, or hatches, spends no lo
   wait(400ms)
   tap_at(tab, spot)
   expect tab.count(css(".bowl")) == 1
+}
+
+// What a press can spend for good.
+data Spent { looks: Int, favors: Int, broods: Int }
+
+fn spent(tab: BrowserTab) -> Spent {
+  village = saved_village(tab)
+  Spent {
+    looks: village.summer.brood.count(fish => fish.inspection is not none),
+    favors: village.lenders.size,
+    broods: village.year(),
+  }
+}
+
+// A screen of the game, the taps that lead there, and what's then scrolled to the window's foot.
+data Scene { is_over: Bool = false, steps: List<Text>, lowest: Text? = none }
+
+const scenes: List<Scene> = [
+  Scene { steps: ["Feed flakes"], lowest: "End the week" },
+  Scene { steps: ["Fry 2"] },
+  Scene { steps: ["Guide"] },
+  Scene { steps: ["Record"] },
+  Scene { steps: ["Start over"] },
+  Scene { is_over: true, steps: ["Breed Fry 0", "Breed Fry 1"], lowest: "Hatch forty more" },
+  Scene { is_over: true, steps: ["Breed Fry 0", "Borrow a parent"], lowest: last_card },
+]
+
+fn on_a_phone(village: Village, scene: Scene) -> BrowserTab {
+  tab = open_village(village)
+  tab.resize(390, 740)
+  for step in scene.steps { tab.tap(step) }
+  if scene.lowest is some(target) { scroll_until(tab, target, 730) }
+  wait(1s)
+  tab
+}
+
+// The foot of each button in the window, with only the last of each list of fish, and a place
+// that's outside any dialog.
+fn spots_on(tab: BrowserTab) -> List<Point> {
+  others =
+    ".roster li:not(:last-child) *, .grown li:not(:last-child) *, .pairing > :not(:last-child)"
+  buttons = tab.bounding_boxes(css("{top_layer(tab)} button:enabled:not({others})"))
+  buttons.map(foot_of).filter(spot => 0.0 < spot.y < 740.0) + [Point(40.0, 735.0)]
+}
+
+test "on every screen, whatever is tapped, a second tap there spends nothing more" {
+  set_time_limit(180s)
+  scene = scenes[each(0..scenes.size)]
+  village = if scene.is_over { two_kites() } else { village_in(even_summer(), 2) }
+  for spot in spots_on(on_a_phone(village, scene)) {
+    tab = on_a_phone(village, scene)
+    tap_at(tab, spot)
+    once = spent(tab)
+    wait(900ms)
+    tap_at(tab, spot)
+    expect spent(tab) == once
+    tab.close()
+  }
 }
