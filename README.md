@@ -155,6 +155,13 @@ from those.
 - **Only tested:** That the bowl stays shut for a seventh fish, that Undo says what it took back,
   and that an undone meal's crumbs leave the water.
 
+### A repeated press spends nothing through a control that has just come under it
+
+- **Proved:** Nowhere does the page spend a look or hatch a brood, which is how a favor is spent,
+  without asking whether the press has strayed, and being told that it hasn't.
+- **Only tested:** Which presses have strayed, and which do nothing at all, as "Limits" gives them.
+  The buttons in view on seven screens and dialogs are each tapped twice, at a phone's size.
+
 ### A saved game can always be played on
 
 - **Checked whenever a saved game is read, and proved of every move:** It has the forty fish of each
@@ -203,6 +210,12 @@ a plain model that has its own figures, tastes, turns and Undo. The scenery has 
 
 ## Limits
 
+- After you tap or click a fish to borrow, "End the week", "End the summer" or "Hatch forty more", a
+  second press in the same place within a second does nothing, even if you meant it. The same place
+  is within 24 pixels. Presses elsewhere, and keys, work at once.
+- After a press on something that then goes away, such as a dialog, a second press in the same place
+  within a second won't open the bowl or hatch a brood. Anything else works at once. The browser
+  doesn't say where a menu's list was pressed, so for a second after that, any place counts.
 - A saved game that can't be read gives way to a new one, without asking. The page says so, and
   keeps the text under "comets.unread", but has no way to bring it back.
 - A save doesn't resist editing. One that's within the limits is believed, and the hidden patterns
@@ -221,6 +234,7 @@ a plain model that has its own figures, tastes, turns and Undo. The scenery has 
   The proofs about hidden colors are in `secrecy.stet`, and the plain model is `model.tests`.
 - `site/src/scene/` moves and paints the fish, the ponds and the bowl. It's never given a fish's genes.
 - `site/src/views/` has the screens, and `site/src/game.stet` has the saved state.
+  `views/presses.stet` deals with repeated presses.
 
 The page uses Stet's look, icons, dialog, toasts, tabs, tooltips and shortcuts, and extra/data_table
 for the record. The fish and the wishes aren't in tables, since they're pictures to compare.

@@ -7,6 +7,7 @@ import ./rules/calendar { last_week }
 import ./views/garden { Garden }
 import ./views/guide { Guide }
 import ./views/lineage { Spawning }
+import ./views/presses
 import ./views/record_book { RecordBook }
 import ./views/tools
 import ./views/tour { Tour }
@@ -16,6 +17,11 @@ claim before game.start_over() { dialog.confirm returned true }
 
 // Nothing goes around that. A move keeps every fish, and a new game replaces none that can be read.
 claim never uses Storage.set except [game.start_over, game.play, game.save_if_new]
+
+// Undo gives back neither a look nor a hatching, so a press that strays must make neither.
+claim before game.play(move) {
+  if move is :inspect(_) | :spawn(_, _, _) { presses.is_stray returned false }
+}
 
 action ask_to_start_over() {
   skip if running
@@ -32,7 +38,12 @@ action ask_to_start_over() {
 }
 
 view Page() {
-  <div class="page dark" on.keydown={tools.hear(event)}>
+  <div
+    class="page dark"
+    on.keydown={tools.hear(event)}
+    on.mount={presses.listen()}
+    on.pointerdown={presses.backdate(event.time_stamp)}
+  >
     // Nothing that was open or chosen for one brood carries over to the next.
     <Year key={game.summer.brood[0].genes}/>
     <dialog.ConfirmDialog/>

@@ -1,6 +1,6 @@
 // What the page tests share.
 import json
-import test_tabs { BrowserTab, css, open_blank_tab }
+import test_tabs { BrowserTab, css, open_blank_tab, wait }
 import ./rules/look { Shade }
 import ./rules/summer { Summer }
 import ./rules/village { Village, village_in }
@@ -42,9 +42,11 @@ pub fn shade_on(tab: BrowserTab, canvas: Str, x: F64, y: F64) -> Shade? {
   shade_of(color.r, color.g, color.b)
 }
 
+// It waits until the place that was pressed takes presses again.
 pub fn pass_week(tab: BrowserTab) {
   tab.click("Feed flakes")
   tab.click("End the week")
+  wait(1s)
 }
 
 // Whether all of something is in a window of this height, and not under a phone's pinned pond.

@@ -121,7 +121,12 @@ view WeeksEnd() {
       <div><dt>"Growth on {@food.name}"</dt><dd>"{growth_rate(@crowding, @food)}%"</dd></div>
     </dl>
     <div class="gauge"><span style.width="{min(100, @crowding / 2)}%"></span></div>
-    <button class="primary" disabled={@obstacle is not none} on.click={game.end_week()}>
+    <button
+      class="primary"
+      data-no-repeat=""
+      disabled={@obstacle is not none}
+      on.click={game.end_week()}
+    >
       if game.summer.week == last_week { "End the summer" } else { "End the week" }
       <Icon name={icons.arrow_right}/>
     </button>

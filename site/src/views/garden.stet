@@ -7,6 +7,7 @@ import ../scene/stage { Resident }
 import ./bowl { Inspection }
 import ./chores { Chores }
 import ./pond { PondCanvas }
+import ./presses
 import ./roster { Roster }
 import ./tools { Toolbar }
 
@@ -25,6 +26,7 @@ pub view Garden() {
   var in_bowl: (FishId, Week)? = none
 
   fn inspect(id: FishId) {
+    if presses.is_stray() { return }
     game.inspect(id)
     week = game.summer.week
     if game.summer.brood[id].was_inspected_in(week) { @in_bowl = (id, week) }

@@ -83,6 +83,7 @@ test "a tab that has fallen behind gives away no fish that it didn't show on off
   // It says why, catches up, and can be played on.
   expect tab.is_visible("The game had moved on in another tab. Here it is as it stands.")
   expect tab.is_visible("40 on offer. They'll pick the 6 they like best.")
+  wait(1s)
   tab.click("End the week")
   expect tab.is_visible("Week 3 of 10") and tab.is_visible("You have 34 left.")
 }

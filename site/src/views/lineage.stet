@@ -10,6 +10,7 @@ import ../rules/look { Look }
 import ../rules/neighbors { Neighbor }
 import ../rules/village { Pick }
 import ./portrait { Portrait }
+import ./presses
 import ./wishes { NextWishes }
 
 pub view Parents() {
@@ -95,8 +96,9 @@ pub view Spawning() {
     }
     <button
       class="primary"
+      data-no-repeat=""
       disabled={@chosen.size < 2}
-      on.click={game.spawn(@chosen[0], @chosen[1])}
+      on.click={if not presses.is_stray() { game.spawn(@chosen[0], @chosen[1]) }}
     >
       "Hatch forty more"
     </button>
@@ -139,7 +141,12 @@ view Borrowing(debtors: List<Neighbor>, chosen: List<Pick>, on.pick: Pick, on.cl
       if @shoal.is_empty() { <p class="muted">"None of this brood came here."</p> }
       <div class="pairing">
         for pick in @shoal.map(fish => Pick { year: @year, id: fish.id }) key pick {
-          <Candidate pick={pick} is_chosen={chosen.has(pick)} on.pick={on.pick(pick)}/>
+          <Candidate
+            pick={pick}
+            is_chosen={chosen.has(pick)}
+            data-no-repeat=""
+            on.pick={on.pick(pick)}
+          />
         }
       </div>
     </tabs.Panel>

@@ -1,7 +1,7 @@
 import test_tabs { BoundingBox, BrowserTab, css, wait }
-import ../keeper { open_game, open_village, saved_village }
+import ../keeper { open_game, open_village, pass_week, saved_village }
 import ../rules/reckoning { scored_summer }
-import ../rules/summer { even_summer }
+import ../rules/summer { even_summer, ids, play_week }
 import ../rules/village { Village, two_kites, village_in }
 import ../scene/point { Point }
 
@@ -11,11 +11,15 @@ fn top_layer(tab: BrowserTab) -> Str {
   if tab.count(css("dialog")) > 0 { "dialog" } else { "html" }
 }
 
-// Taps a point of the window, whatever is there.
-fn tap_at(tab: BrowserTab, at: Point) {
+// Puts a finger on a point of the window, whatever is there.
+fn touch(tab: BrowserTab, at: Point) {
   layer = css(top_layer(tab))
   box = tab.bounding_box(layer)
   tab.finger_down(layer, at.x - box.x, at.y - box.y)
+}
+
+fn tap_at(tab: BrowserTab, at: Point) {
+  touch(tab, at)
   tab.finger_up()
 }
 
@@ -72,6 +76,105 @@ test "a slow second tap on the button that ends a week, or hatches, spends no lo
   wait(400ms)
   tap_at(tab, spot)
   expect tab.count(css(".bowl")) == 1
+}
+
+test "for a second after borrowing, ending a week or a summer, or hatching, a press there does nothing" {
+  set_time_limit(180s)
+  var last_week = even_summer()
+  for _ in 1..10 { play_week(edit last_week, ids(6, 40)) }
+  (village, scene) = each(
+    (village_in(even_summer()), Scene { steps: ["Keep", "Feed flakes"], lowest: "End the week" }),
+    (village_in(last_week), Scene { steps: ["Feed flakes"], lowest: "End the summer" }),
+    (two_kites(), Scene { steps: ["Breed Fry 0", "Breed Fry 1"], lowest: "Hatch forty more" }),
+    (two_kites(), Scene { steps: ["Breed Fry 0", "Borrow a parent"], lowest: last_card }),
+  )
+
+  tab = on_a_phone(village, scene)
+  spot = foot_of(tab.bounding_box(scene.lowest else panic("each scene has one")))
+  tap_at(tab, spot)
+  wait(600ms)
+  screen = tab.screen()
+  tap_at(tab, Point(spot.x + 15.0, spot.y - 15.0))
+
+  // A press elsewhere doesn't cut the second short, nor does a finger that lingers outlast it.
+  tap_at(tab, Point(20.0, 20.0))
+  wait(390ms)
+  touch(tab, spot)
+  wait(100ms)
+  tab.finger_up()
+  expect tab.screen() == screen
+  tap_at(tab, spot)
+  expect tab.screen() != screen
+}
+
+test "a pick elsewhere works at once after ending a week, and so do keys" {
+  set_time_limit(120s)
+  tab = on_a_phone(village_in(even_summer()), Scene {
+    steps: ["Feed flakes"],
+    lowest: "End the week",
+  })
+
+  spot = foot_of(tab.bounding_box("End the week"))
+  tap_at(tab, spot)
+  wait(200ms)
+  if each(false, true) {
+    tab.press_in("Fry 7", "enter")
+  } else {
+    tap_at(tab, Point(spot.x - 50.0, spot.y))
+  }
+
+  expect tab.count(css(".bowl")) == 1 and spent(tab).looks == 1
+  tab.press("escape")
+  expect tab.is_visible("5 looks in the bowl left")
+}
+
+test "a week that's ended by a key leaves no place where a press is ignored" {
+  set_time_limit(120s)
+  tab = open_game(even_summer())
+  for _ in 0..2 {
+    tab.click("Feed flakes")
+    tab.press_in("End the week", "enter")
+  }
+
+  pass_week(tab)
+  expect tab.is_visible("Week 4 of 10")
+}
+
+test "two picks of one card still mark it and unmark it" {
+  set_time_limit(120s)
+  tab = open_game(even_summer())
+  for step in ["Keep", "Fry 4"] { tab.click(step) }
+  expect tab.texts(css(".plan-keep .name")) == ["Fry 4"]
+  wait(600ms)
+  tab.click("Fry 4")
+  expect tab.count(css(".plan-keep")) == 0
+}
+
+test "a second click where a dialog was spends no look, but may still mark a fish" {
+  set_time_limit(120s)
+  tab = on_a_phone(village_in(even_summer()), Scene { steps: ["Fry 2"] })
+  spot = foot_of(tab.bounding_box("Put it back"))
+  tap_at(tab, spot)
+  wait(600ms)
+  tap_at(tab, spot)
+  expect spent(tab).looks == 1 and tab.count(css(".bowl")) == 0
+  tab.press("k")
+  tap_at(tab, spot)
+  expect tab.count(css(".plan-keep")) == 1
+}
+
+test "a choice in the menu's list may have been anywhere, so no tap spends a look for a second" {
+  set_time_limit(120s)
+  tab = open_village(village_in(even_summer(), 2))
+  tab.type("Which summer", "Summer 1")
+  tab.click("Which summer")
+  tab.type("Which summer", "Summer 2")
+  wait(600ms)
+  tab.click("Fry 2")
+  expect spent(tab).looks == 0
+  wait(400ms)
+  tab.click("Fry 2")
+  expect spent(tab).looks == 1
 }
 
 // What a press can spend for good.
