@@ -20,6 +20,7 @@ saved in the browser.
     stet run --watch    # serves it at http://127.0.0.1:8080, with Node 22.15 or later
     stet prove          # proves the claims
     stet test           # runs the tests, of which the page's need Chromium
+    stet test --scripts # also restarts Chromium's graphics under the built page
 
 It's written in Stet, whose pages are experimental. It has been tried only in Chromium.
 
@@ -185,7 +186,8 @@ A brood is hatched from the two fish that you chose, and each fry has a pace wit
 exact average, a tail within 20 and a vigor within 1. No fish shrinks, a pond over 100% full has a
 lower growth rate, a score is from 0 to 100, and the ranking runs from the highest score down.
 
-Only tested: that a click in the pond goes to the fish that's named, that picking a fish again takes
+Only tested: that every picture comes back by itself when the browser restarts its graphics, for
+which `test/graphics.mjs` crashes Chromium's GPU process. So are that a click in the pond goes to the fish that's named, that picking a fish again takes
 its mark away, the figures for crowding and growth, how a pattern is inherited and named, the
 verdict's totals, swimming, and fitting a phone. Generated summers are compared, move by move, with
 a plain model that has its own figures, tastes, turns and Undo. The scenery has only been looked at.

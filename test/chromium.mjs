@@ -7,7 +7,7 @@ import os from "node:os"
 import path from "node:path"
 
 const flags = [
-  "--headless", "--no-sandbox", "--remote-debugging-pipe", "--window-size=800,800",
+  "--headless", "--no-sandbox", "--remote-debugging-pipe", "--window-size=500,700",
   "--enable-gpu", "--use-angle=swiftshader", "--enable-unsafe-swiftshader", "--ignore-gpu-blocklist",
   "--enable-gpu-rasterization", "--disable-gpu-process-crash-limit",
 ]

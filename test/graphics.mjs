@@ -4,7 +4,7 @@ import assert from "node:assert/strict"
 import { withPage } from "./chromium.mjs"
 
 function prepare() {
-  // Every frame has the same time, so that the fish keep still and pictures can be compared exactly.
+  // Every frame has the same time, so that the fish keep still and pictures can be compared.
   const requestFrame = requestAnimationFrame
   window.requestAnimationFrame = draw => requestFrame(() => draw(0))
   window.passFrames = async count => {
@@ -13,6 +13,18 @@ function prepare() {
 
   window.until = async isDone => {
     while (!isDone()) await passFrames(1)
+  }
+
+  // Each is laid over blue, so that a gap shows.
+  window.pictures = async () => {
+    await passFrames(3)
+    return [...document.querySelectorAll("canvas")].map(canvas => {
+      const pen = new OffscreenCanvas(canvas.width, canvas.height).getContext("2d", { willReadFrequently: true })
+      pen.fillStyle = "blue"
+      pen.fillRect(0, 0, canvas.width, canvas.height)
+      pen.drawImage(canvas, 0, 0)
+      return { kind: canvas.className, levels: pen.getImageData(0, 0, canvas.width, canvas.height).data }
+    })
   }
 
   // Those that are off the screen too.
@@ -36,17 +48,31 @@ async function press(...targets) {
   }
 }
 
-async function pictures() {
-  await passFrames(3)
-  return [...document.querySelectorAll("canvas")].map(canvas => [canvas.className, canvas.toDataURL()])
+async function remember() {
+  window.before = await pictures()
 }
 
-// A browser may lose some canvases and not others. This does to some what a restart does to all.
-function loseSome(areShown, step, first) {
-  const kind = [...canvases].filter(canvas => canvas.isConnected === areShown)
-  for (const canvas of kind.filter((_, i) => i % step === first)) {
+// Given the very same calls, Chromium may round a color a level or two differently, and a pixel or
+// two by more than that.
+async function spoiled() {
+  const after = await pictures()
+  const changes = ({ levels }, i) => levels.filter((level, at) => Math.abs(level - after[i].levels[at]) > 2)
+  return before.filter((picture, i) => changes(picture, i).length > 20).map(picture => picture.kind)
+}
+
+// A browser may lose some canvases and not others. This does to every other one of each size, or
+// to those on the screen, what a restart does to all.
+function lose(which) {
+  const all = [...canvases]
+  const bySize = Object.values(Object.groupBy(all.filter(it => !it.isConnected), it => it.width))
+  const half = parity => bySize.flatMap(alike => alike.filter((_, i) => i % 2 === parity))
+  for (const canvas of { shown: all.filter(it => it.isConnected), even: half(0), odd: half(1) }[which]) {
     canvas.dispatchEvent(new Event("contextlost"))
-    canvas.getContext("2d").reset()
+
+    // Chromium goes on showing a copy of a canvas that has only been reset.
+    const { width } = canvas
+    canvas.width = 1
+    canvas.width = width
     canvas.dispatchEvent(new Event("contextrestored"))
   }
 }
@@ -58,36 +84,29 @@ await withPage(prepare, async ({ inPage, crashGpu }) => {
     await inPage(() => until(() => restored > 0 && ![...canvases].some(it => it.getContext("2d").isContextLost())))
   }
 
-  const losses = {
-    "a restart": restart,
-    "losing those on the screen": () => inPage(loseSome, true, 1, 0),
-    "losing half of those off the screen": () => inPage(loseSome, false, 2, 0),
-    "losing the other half": () => inPage(loseSome, false, 2, 1),
-  }
-
-  const failures = []
-  async function expectMended(screen) {
-    const before = await inPage(pictures)
-    for (const [loss, lose] of Object.entries(losses)) {
-      await lose()
-      const after = await inPage(pictures)
-      const spoiled = new Set(before.filter(([, pixels], i) => pixels !== after[i][1]).map(([kind]) => kind))
-      if (spoiled.size > 0) failures.push(`${screen}, after ${loss}: ${[...spoiled].join(", ")}`)
-    }
+  async function expectMended(when, loss) {
+    await inPage(remember)
+    await loss()
+    assert.deepEqual(await inPage(spoiled), [], `Some pictures didn't come back ${when}.`)
   }
 
   const count = selector => inPage(selector => document.querySelectorAll(selector).length, selector)
 
   await inPage(press, ".roster button", "Keep it")
-  await expectMended("With a fish kept")
+  await expectMended("with a fish kept", restart)
   assert.deepEqual([await count("canvas"), await count(".plan-keep")], [8, 1])
   await inPage(press, "Undo")
   assert.equal(await count(".plan-keep"), 0)
 
+  // The pond, the bowl and the portraits are all on the page now.
   await inPage(press, ".roster button")
-  await expectMended("In the bowl")
+  await expectMended("with the bowl open", restart)
+  for (const which of ["shown", "even", "odd"]) {
+    await expectMended(`when only the ${which} canvases were lost`, () => inPage(lose, which))
+  }
+
   await inPage(press, "Put it back", "Guide")
-  await expectMended("In the Guide")
+  await expectMended("in the Guide", restart)
   await inPage(press, "Close")
   for (let week = 1; week <= 10; week++) {
     if (week <= 6) await inPage(press, "Offer all but keepers")
@@ -95,6 +114,5 @@ await withPage(prepare, async ({ inPage, crashGpu }) => {
   }
 
   await inPage(press, ".then-and-now")
-  await expectMended("On the tour, with a fish in the bowl")
-  assert.deepEqual(failures, [])
+  await expectMended("on the tour", restart)
 })

@@ -3,7 +3,7 @@ import browser
 import math { pi }
 import ../noise { mix }
 import ../rules/look { Look, Shade, body_rows, columns }
-import ./pen { Pen, fill_oval, placed, sheet_of, trace_line }
+import ./pen { Pen, fill_oval, is_intact, placed, sheet_of, trace_line }
 import ./point { Point }
 import ./pose { Pose }
 import ./skin { Mold }
@@ -13,6 +13,8 @@ pub data Sprite { look: Look, body: HTMLCanvasElement }
 pub fn Sprite.new(mold: Mold, look: Look) -> Sprite {
   Sprite { look, body: sheet_of(mold.paint(look), skin.width, skin.height) }
 }
+
+pub fn Sprite.shows(self, look: Look) -> Bool { @look == look and is_intact(@body) }
 
 // A point on the spine, and the direction from there toward the tail.
 data Joint { at: Point, angle: F64 }

@@ -9,13 +9,22 @@ pub fn pen_of(canvas: HTMLCanvasElement) -> Pen {
   canvas.get_context("2d") else panic("this page's canvases are all 2D")
 }
 
-// A canvas that isn't on the page, for what is painted once and shown many times.
+// A browser that restarts its graphics empties each canvas, and resets its pen. Nothing here is
+// dashed, so a sheet's pen keeps this offset just to show that it hasn't been reset.
+const seal = 1.0
+
+// A canvas that isn't on the page, for what is painted once and shown many times. Whoever keeps one
+// has to ask whether it `is_intact` before showing it.
 pub fn new_sheet(width: Int, height: Int) -> Pen {
   canvas = document.create_element("canvas")
   canvas.width = width
   canvas.height = height
-  pen_of(canvas)
+  sheet = pen_of(canvas)
+  sheet.line_dash_offset = seal
+  sheet
 }
+
+pub fn is_intact(sheet: HTMLCanvasElement) -> Bool { pen_of(sheet).line_dash_offset == seal }
 
 pub fn sheet_of(pixels: [u8], width: Int, height: Int) -> HTMLCanvasElement {
   sheet = new_sheet(width, height)

@@ -4,7 +4,7 @@ import math { tau }
 import random { Rng }
 import ../noise
 import ./basin { Basin }
-import ./pen { Pen, fill_oval, new_sheet, placed, trace_line }
+import ./pen { Pen, fill_oval, is_intact, new_sheet, placed, trace_line }
 import ./plants { Plant }
 import ./point { Point }
 
@@ -27,6 +27,10 @@ pub fn Scenery.new(setting: Setting, basin: Basin, width: Int, height: Int) -> S
   paint_bed(bed, setting, basin, edit rng)
   paint_bank(bank, setting, basin, edit rng)
   Scenery { bed: bed.canvas, bank: bank.canvas }
+}
+
+pub fn Scenery.fills(self, width: Int, height: Int) -> Bool {
+  @bed.width == width and @bed.height == height and is_intact(@bed) and is_intact(@bank)
 }
 
 // Makes the pen draw in the basin's units.

@@ -6,7 +6,7 @@ import ../rules/look { Look }
 import ./basin { Basin }
 import ./comet { Sprite }
 import ./glimmer
-import ./pen { Pen, fill_circle, sheet_of, stroke_ring }
+import ./pen { Pen, fill_circle, is_intact, sheet_of, stroke_ring }
 import ./pose { Pose }
 import ./scenery { Scenery, Setting }
 import ./skin { Mold }
@@ -25,16 +25,15 @@ pub type Stage {
   sprites: Map<Int, Sprite> = Map(),
 }
 
-pub fn Stage.new(setting: Setting) -> Stage {
-  Stage { setting, glimmer: sheet_of(glimmer.pixels(), glimmer.size, glimmer.size) }
-}
+pub fn Stage.new(setting: Setting) -> Stage { Stage { setting, glimmer: new_glimmer() } }
 
-// Repaints the scenery if the canvas has changed size.
+fn new_glimmer() -> HTMLCanvasElement { sheet_of(glimmer.pixels(), glimmer.size, glimmer.size) }
+
+// Repaints the scenery if the canvas has changed size, or the browser has emptied it.
 pub fn Stage.fit(edit self, canvas: HTMLCanvasElement) {
+  if not is_intact(@glimmer) { @glimmer = new_glimmer() }
   (width, height) = (canvas.width, canvas.height)
-  if @scenery is some(painted) and painted.bed.width == width and painted.bed.height == height {
-    return
-  }
+  if @scenery is some(painted) and painted.fills(width, height) { return }
 
   @water.basin = Basin(F64(width) / F64(height))
   @scenery = Scenery(@setting, @water.basin, width, height)
@@ -42,7 +41,7 @@ pub fn Stage.fit(edit self, canvas: HTMLCanvasElement) {
 
 pub fn Stage.stock(edit self, residents: [Resident], mold: Mold) {
   for resident in residents {
-    if @sprites.get(resident.id) is some(sprite) and sprite.look == resident.look { continue }
+    if @sprites.get(resident.id) is some(sprite) and sprite.shows(resident.look) { continue }
     @sprites[resident.id] = Sprite(mold, resident.look)
   }
 

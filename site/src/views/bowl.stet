@@ -40,7 +40,7 @@ pub view Bowl(name: Str, look: Look, children: view(), on.close) {
 
   fn run(canvas: HTMLCanvasElement) {
     await animation.animate(canvas, (pen, seconds) => {
-      if @sprite.look != look { @sprite = Sprite(animation.mold, look) }
+      if not @sprite.shows(look) { @sprite = Sprite(animation.mold, look) }
       @time += seconds
       glazed_bowl.draw(pen, @sprite, @time)
     })

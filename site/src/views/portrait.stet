@@ -16,8 +16,14 @@ pub view Portrait(look: Look) {
     height="128"
     role="img"
     aria-label={describe(look)}
-    on.mount={paint(element, look)}
+    on.mount={keep_painted(element, look)}
   ></canvas>
+}
+
+// A browser that restarts its graphics gives the canvas back empty.
+fn keep_painted(canvas: HTMLCanvasElement, look: Look) {
+  paint(canvas, look)
+  canvas.on_contextrestored(_ => paint(canvas, look))
 }
 
 fn paint(canvas: HTMLCanvasElement, look: Look) {
