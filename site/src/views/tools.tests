@@ -208,3 +208,24 @@ test "U undoes nothing unseen, and only one move when it's held down" {
   expect is_in_view(tab, css("#undo-note"), 740)
   expect marked(tab).is_empty() and tab.is_enabled("End the week")
 }
+
+test "the keys work after coming back to this summer by the menu, whose arrows still work too" {
+  set_time_limit(120s)
+  tab = open_village(village_in(even_summer(), 2))
+  tab.click("Feed bloodworms")
+  tab.type("Which summer", "Summer 1")
+  tab.press_in("Which summer", "u")
+  expect saved_summer(tab).meal() == :bloodworms
+  tab.type("Which summer", "Summer 2")
+  expect tab.is_focused("Which summer")
+  tab.press("u")
+  expect tab.texts(css(".tins")) == ["Plenty", "3 left", "3 left"]
+  tab.press("k")
+  tab.click("Fry 4")
+  expect marked(tab) == ["★ ? Fry 4"] and tab.is_visible("6 looks in the bowl left")
+
+  tab.press_in("Which summer", "up")
+  expect tab.is_visible("Back to this summer")
+  tab.press("down")
+  expect tab.is_visible("Week 1 of 10") and tab.is_focused("Which summer")
+}
