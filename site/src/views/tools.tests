@@ -1,5 +1,6 @@
 import test_tabs { BrowserTab, css, open_tab }
 import ../keeper { is_in_view, open_game, open_village, pass_week, save_unheard, saved_summer }
+import ../rules/granting { thinned_to }
 import ../rules/summer { even_summer }
 import ../rules/village { village_in }
 
@@ -228,4 +229,34 @@ test "the keys work after coming back to this summer by the menu, whose arrows s
   expect tab.is_visible("Back to this summer")
   tab.press("down")
   expect tab.is_visible("Week 1 of 10") and tab.is_focused("Which summer")
+}
+
+test "every key works wherever Tab can put the focus" {
+  set_time_limit(180s)
+  var summer = thinned_to(7, 7)
+  for id in 0..6 { summer.inspect(id) }
+  tab = open_village(village_in(summer, 2))
+
+  // A refusal's toast and the notice of a failed save each have a button too.
+  tab.click("Fry 6")
+  tab.set_storage_full(true)
+  for step in ["Feed bloodworms", "Keep"] { tab.click(step) }
+  for _ in 0..30 { tab.click("Fry 0") }
+  expect tab.count("Dismiss") == 2
+
+  var deaf = List<Text>()
+  tab.focus("Which summer")
+  for _ in 0..tab.count(css("button:enabled, select")) {
+    (place, marks) = (tab.name_of(css(":focus")), marked(tab))
+    taken_up = ["o", "i", "k"].flat_map(key => {
+      tab.press(key)
+      tab.texts(css(".segmented [aria-pressed=true]"))
+    })
+
+    tab.press("u")
+    if taken_up != ["Offer", "Inspect", "Keep"] or marked(tab) == marks { deaf.push(place) }
+    tab.press("tab")
+  }
+
+  expect deaf == []
 }
