@@ -12,6 +12,7 @@ Each week:
 2. **Inspect up to six** in the bowl, by picking a fish in the pond or its card. The card keeps a
    sketch of what you saw.
 3. **Mark fish to keep or to offer,** and end the week. The keys I, K and O switch tools, and U undoes.
+   They work whenever this summer's pond is showing and no dialog is open, even in the menu of summers.
 
 At summer's end you visit the four neighbors, and see each fish beside the fry that you gave away.
 Then you can breed two of your six, or one of them and a borrowed fish, and begin again. The game is

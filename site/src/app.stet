@@ -40,8 +40,10 @@ action ask_to_start_over() {
 view Page() {
   <div
     class="page dark"
-    on.keydown={tools.hear(event)}
-    on.mount={presses.listen()}
+    on.mount={
+      tools.listen()
+      presses.listen()
+    }
     on.pointerdown={presses.backdate(event.time_stamp)}
   >
     // Nothing that was open or chosen for one brood carries over to the next.

@@ -19,22 +19,41 @@ pub fn reset() { @in_hand = :inspect }
 
 type Shortcut = take_up(Tool) | undo
 
-pub fn hear(event: KeyEvent) {
+// The window hears a key wherever the focus is, even on a notice that's drawn outside the page.
+pub fn listen() { window.on_keydown(event => hear(event)) }
+
+fn hear(event: KeyboardEvent) {
+  if document.query_selector("dialog[open]") is not none { return }
+  key = KeyEvent {
+    key: event.key,
+    code: event.code,
+    shift: event.shift_key,
+    ctrl: event.ctrl_key,
+    alt: event.alt_key,
+    meta: event.meta_key,
+    // The menu of summers counts as a text field, but the tools need these letters more.
+    in_text_field: event.in_text_field and not is_toolbar_drawn(),
+  }
+
   var commands = Tool.all.map(tool => {
     shortcuts.Command { id: Shortcut.take_up(tool), label: tool.label, keys: tool.keys }
   })
 
   commands.push(shortcuts.Command { id: Shortcut.undo, label: "Undo", keys: "u" })
-  match @listener.press(event, commands) else return {
+  shortcut = @listener.press(key, commands) else return
+  event.prevent_default()
+  match shortcut {
     :take_up(tool) => @in_hand = tool
     // There's no redo, so a key that's held a little long mustn't empty the week.
     :undo => if not event.repeat { undo_in_sight() }
   }
 }
 
+fn is_toolbar_drawn() -> Bool { document.query_selector("#undo-note") is not none }
+
 // Nothing is undone unseen. The toolbar may have scrolled away, and a tour of the ponds has none.
 fn undo_in_sight() {
-  if document.query_selector("#undo-note") is none { return }
+  if not is_toolbar_drawn() { return }
   if game.history.latest() is none { return }
   game.undo()
   Window.scroll_into_view("undo-note")

@@ -260,3 +260,15 @@ test "every key works wherever Tab can put the focus" {
 
   expect deaf == []
 }
+
+test "the keys work on the notice of a failed save, and leave the browser's own shortcuts alone" {
+  set_time_limit(120s)
+  tab = open_game(even_summer())
+  tab.set_storage_full(true)
+  tab.click("Feed bloodworms")
+  tab.press_in("Dismiss", "k")
+  for key in ["ctrl+u", "alt+u", "meta+u", "ctrl+o"] { tab.press(key) }
+  expect tab.attribute("Keep", "aria-pressed") == "true" and tab.is_enabled("End the week")
+  tab.press("u")
+  expect tab.is_visible("Undid feeding bloodworms.")
+}
