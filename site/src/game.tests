@@ -1,3 +1,4 @@
+import random
 import test_tabs { BrowserTab, css, open_blank_tab }
 import ./keeper { open_saved, pass_week }
 
@@ -46,4 +47,66 @@ test "a short damaged save isn't said to be set aside in storage that takes no m
   tab.visit("/")
   expect not says(tab, "has been set aside") and says(tab, "no room")
   expect tab.stored(:local, "comets") == "short"
+}
+
+type Happening = damage | fill_storage | free_storage | move | reload | cancel | start_over
+
+fn has_copy(tab: BrowserTab, text: Str) -> Bool {
+  tab.stored_keys(:local).any(key => key != "comets" and tab.stored(:local, key) == text)
+}
+
+test "whatever happens, the page is truthful about a damaged save, and loses none without a yes" {
+  set_time_limit(180s)
+  var rng = random.new(each(1, 2, 3))
+  tab = open_saved("damaged")
+  tab.click("Dismiss")
+
+  // Each damaged save that the keeper hasn't agreed to discard.
+  var texts: List<Text> = ["damaged"]
+  for turn in 0..30 {
+    in_the_way = texts.first_where(text => tab.stored(:local, "comets") == text)
+    happening = if in_the_way is none and rng.chance(0.5) {
+      Happening.damage
+    } else {
+      Happening.all[rng.between(1, Happening.all.size - 1)]
+    }
+
+    var is_discarded = false
+    match happening {
+      :damage => {
+        texts.push("damaged {turn}")
+        tab.set_storage_full(rng.chance(0.7))
+        tab.store(:local, "comets", "damaged {turn}")
+      }
+      :fill_storage => tab.set_storage_full(true)
+      :free_storage => tab.set_storage_full(false)
+      :move => {
+        tab.press("k")
+        tab.click(css(".roster li:first-child button"))
+      }
+      :reload => tab.reload()
+      :cancel => for step in ["Start over", "Cancel"] { tab.click(step) }
+      :start_over => {
+        tab.click("Start over")
+        is_discarded = tab.has_text(css("dialog"), "discard")
+        expect is_discarded or not says(tab, "no room")
+        tab.click("Empty the ponds")
+        if is_discarded { texts.retain(text => text != in_the_way) }
+      }
+    }
+
+    in_place = tab.stored(:local, "comets")
+    expect texts.all(text => in_place == text or has_copy(tab, text))
+    is_stuck = texts.any(text => in_place == text)
+    was_set_aside = in_the_way is some(text) and has_copy(tab, text)
+    expect says(tab, "has been set aside") == was_set_aside
+    if is_discarded { expect in_the_way is not none and in_place != in_the_way }
+
+    // The page finds out that there's no room by trying to save.
+    if happening is :move | :reload | :start_over or not is_stuck {
+      expect says(tab, "no room") == is_stuck
+    }
+
+    if was_set_aside { tab.click(css("[data-kind] button")) }
+  }
 }
