@@ -177,8 +177,10 @@ from those.
 - **Not checked:** A save isn't replayed, so one that was edited within those limits is believed.
   That goes for which fish granted a wish, and for a borrowed parent's name and genes.
 - **Only tested:** That a game reads back as it was saved, that one from before the wishes carries
-  on, that you're told when one can't be read, and that the verdict's totals, the record and drawing
-  don't panic.
+  on, and that the verdict's totals, the record and drawing don't panic.
+- **Only tested:** That what the page says of a save that can't be read is true, and that one is
+  discarded only after a yes to a question that says so. Drawn runs of damage, full storage, moves,
+  reloads and Start over are checked against what's stored.
 
 ### The rest
 
@@ -219,8 +221,12 @@ a plain model that has its own figures, tastes, turns and Undo. The scenery has 
 - After a press on something that then goes away, such as a dialog, a second press in the same place
   within a second won't open the bowl or hatch a brood. Anything else works at once. The browser
   doesn't say where a menu's list was pressed, so for a second after that, any place counts.
-- A saved game that can't be read gives way to a new one, without asking. The page says so, and
-  keeps the text under "comets.unread", but has no way to bring it back.
+- A saved game that can't be read is set aside, without asking, and gives way to a new one. The page
+  says so, and keeps the text under "comets.unread", or that key with a number, but has no way to
+  bring it back.
+- If there's no room to set it aside, the page says that instead, for as long as it's so. The text
+  stays where it was, and nothing is saved until there's room, or until you say yes to Start over,
+  which discards it. Any other tab that was open then has to be reloaded before it can save.
 - A save doesn't resist editing. One that's within the limits is believed, and the hidden patterns
   can be read from it.
 - The game is in the browser's plain storage. A browser that's killed can lose a minute of moves, and

@@ -34,6 +34,8 @@ small, dt { color: var(--muted-foreground) }
 .masthead h1 { margin-right: auto; font-size: 1.8rem }
 .masthead em { color: var(--gold) }
 
+.page > .alert { margin-bottom: 10px }
+
 .calendar { display: flex; align-items: center; gap: 5px }
 .calendar span { margin-right: 6px }
 .calendar i { width: 8px; height: 8px; border-radius: 50%; background: var(--border) }

@@ -13,7 +13,7 @@ import ./views/tools
 import ./views/tour { Tour }
 
 // This is the only way to lose a fish, so the keeper has to agree to it.
-claim before game.start_over() { dialog.confirm returned true }
+claim before game.start_over(_) { dialog.confirm returned true }
 
 // Nothing goes around that. A move keeps every fish, and a new game replaces none that can be read.
 claim never uses Storage.set except [game.start_over, game.play, game.save_if_new]
@@ -26,14 +26,16 @@ claim before game.play(move) {
 action ask_to_start_over() {
   skip if running
 
-  detail = "Every pond in the village is emptied, and you begin again with forty new fry."
+  stuck_save = game.stuck_save
+  var detail = "Every pond in the village is emptied, and you begin again with forty new fry."
+  if stuck_save is not none { detail += " The saved game that couldn't be read is discarded, for good." }
   if await dialog.confirm(
     "Start over?",
     detail: detail,
     accept: "Empty the ponds",
     is_destructive: true,
   ) {
-    game.start_over()
+    game.start_over(stuck_save)
   }
 }
 
@@ -90,6 +92,12 @@ view Year() {
       </button>
     </div>
   </header>
+  if game.stuck_save is not none {
+    <p class="alert warning" role="alert">
+      "Your saved game couldn't be read, and there's no room to set it aside. Start over will "
+      "discard it. While it's in the way, nothing that you play is saved."
+    </p>
+  }
   if @is_reading { <Guide on.close={@is_reading = false}/> }
   if @is_record_open { <RecordBook on.close={@is_record_open = false}/> }
   if game.village.earlier_broods.get(@shown - 1) is some(brood) {

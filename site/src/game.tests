@@ -1,5 +1,5 @@
 import random
-import test_tabs { BrowserTab, css, open_blank_tab }
+import test_tabs { BrowserTab, css, open_blank_tab, open_tab }
 import ./keeper { open_saved, pass_week }
 
 with test_tabs
@@ -57,12 +57,13 @@ fn has_copy(tab: BrowserTab, text: Str) -> Bool {
 
 test "whatever happens, the page is truthful about a damaged save, and loses none without a yes" {
   set_time_limit(180s)
-  var rng = random.new(each(1, 2, 3))
+  var rng = random.new(each(1, 2, 5))
   tab = open_saved("damaged")
   tab.click("Dismiss")
 
   // Each damaged save that the keeper hasn't agreed to discard.
   var texts: List<Text> = ["damaged"]
+  var is_full = false
   for turn in 0..30 {
     in_the_way = texts.first_where(text => tab.stored(:local, "comets") == text)
     happening = if in_the_way is none and rng.chance(0.5) {
@@ -71,15 +72,16 @@ test "whatever happens, the page is truthful about a damaged save, and loses non
       Happening.all[rng.between(1, Happening.all.size - 1)]
     }
 
+    had_copy = in_the_way is some(text) and has_copy(tab, text)
     var is_discarded = false
     match happening {
       :damage => {
         texts.push("damaged {turn}")
-        tab.set_storage_full(rng.chance(0.7))
+        is_full = rng.chance(0.7)
         tab.store(:local, "comets", "damaged {turn}")
       }
-      :fill_storage => tab.set_storage_full(true)
-      :free_storage => tab.set_storage_full(false)
+      :fill_storage => is_full = true
+      :free_storage => is_full = false
       :move => {
         tab.press("k")
         tab.click(css(".roster li:first-child button"))
@@ -95,18 +97,49 @@ test "whatever happens, the page is truthful about a damaged save, and loses non
       }
     }
 
+    tab.set_storage_full(is_full)
     in_place = tab.stored(:local, "comets")
     expect texts.all(text => in_place == text or has_copy(tab, text))
-    is_stuck = texts.any(text => in_place == text)
+    is_stuck = texts.any(text => in_place == text and not has_copy(tab, text))
     was_set_aside = in_the_way is some(text) and has_copy(tab, text)
-    expect says(tab, "has been set aside") == was_set_aside
+    is_news = was_set_aside and not had_copy
+    expect says(tab, "has been set aside") == (is_news or (was_set_aside and happening == :reload))
     if is_discarded { expect in_the_way is not none and in_place != in_the_way }
 
     // The page finds out that there's no room by trying to save.
     if happening is :move | :reload | :start_over or not is_stuck {
       expect says(tab, "no room") == is_stuck
+      expect is_full or not is_stuck
     }
 
-    if was_set_aside { tab.click(css("[data-kind] button")) }
+    if says(tab, "has been set aside") { tab.click(css("[data-kind] button")) }
   }
+}
+
+test "a second tab stops saying that there's no room once the first has started over" {
+  set_time_limit(180s)
+  first = open_saved("x".repeat(3_000_000))
+  second = open_tab("/")
+  second.set_frame_rate(2)
+  pass_week(second)
+  expect says(first, "no room") and says(second, "no room")
+  for step in ["Start over", "Empty the ponds"] { first.click(step) }
+  expect not says(second, "no room") and not says(second, "has been set aside")
+
+  // Its own game still isn't saved, since that would erase the first tab's, and it says so.
+  names = first.texts(css(".roster .name"))
+  pass_week(second)
+  expect says(second, "couldn't be saved") and first.texts(css(".roster .name")) == names
+  second.reload()
+  expect_a_week_to_last(second)
+}
+
+test "a yes discards only the damaged save that the keeper was asked about" {
+  set_time_limit(180s)
+  tab = open_saved("x".repeat(3_000_000))
+  tab.click("Start over")
+  other = "y".repeat(3_000_000)
+  tab.store(:local, "comets", other, is_heard: each(false, true))
+  tab.click("Empty the ponds")
+  expect tab.stored(:local, "comets") == other and says(tab, "no room")
 }
