@@ -44,3 +44,22 @@ expect judge(Look { ..banded(""), length: 90, tail: 50 }).total() == 5
 expect clear_variety(showing(red: 300)) == :scarlet
 expect clear_variety(showing(red: 299)) is none
 expect clear_variety(showing()) is none
+
+// A white fish with separate red markings of these sizes, each filled in row by row from the nose.
+pub fn with_markings(sizes: [Int]) -> Look {
+  var look = Look { ..banded(""), length: 100, tail: 50 }
+  var row = 0
+  for size in sizes {
+    for patch in 0..size { look.skin[row * columns + patch] = :red }
+    row += size.ceil_div(columns) + 1
+  }
+
+  look
+}
+
+test "red of seven patches is a fleck, and of eight is a marking" {
+  (flecked, marked) = (with_markings([66, 10, 7, 6]), with_markings([66, 10, 8, 6]))
+  expect flecked.percentages()[0] == (:red, 30)
+  expect judge(flecked).variety == :two_step and judge(flecked).total() == 38
+  expect judge(marked).variety == :stepping_stones and judge(marked).total() == 45
+}
