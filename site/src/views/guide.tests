@@ -1,5 +1,6 @@
 import test_tabs { css }
 import ../keeper { open_game }
+import ../rules/judging { judge, with_markings }
 import ../rules/summer { even_summer }
 
 with test_tabs
@@ -16,4 +17,29 @@ test "the Guide says that flecks don't count as markings, and how small they are
   notes = judging_notes()
   expect notes.contains("flecks of under eight patches don't count as markings")
   expect notes.contains("about the size of one scale")
+}
+
+const numbers: List<Text> = [
+  "one", "two", "three", "four", "five", "six", "seven", "eight", "nine", "ten",
+]
+
+table described(markings: Int) -> Str {
+  1    => "One sweeping marking"
+  2    => "Two red markings"
+  else => "Three or more red markings"
+}
+
+test "someone who counts markings as the Guide tells them to agrees with the judges" {
+  set_time_limit(120s)
+  notes = judging_notes()
+  smallest = (numbers.find_where(word => notes.contains("under {word} patches")) else 0) + 1
+  for second in 0..=12 {
+    for third in 0..=12 {
+      for fourth in [0, 1, 7, 8] {
+        sizes = [100, second, third, fourth]
+        counted = described(sizes.count(size => size >= smallest))
+        expect judge(with_markings(sizes)).variety.description == "{counted}, and 20 to 75% red"
+      }
+    }
+  }
 }
