@@ -48,6 +48,14 @@ before. There's no redo.
 - **U does nothing while a dialog is open,** or while you're revisiting an earlier summer, where
   there's no Undo button. Otherwise it scrolls that line into view. Held down, it takes back one move.
 
+## Markings
+
+A fish's variety goes by how red it is, and by how many red markings it has. Its skin has 300
+patches, each about the size of one scale, and red patches that meet along an edge are one marking.
+Flecks of under eight patches don't count as markings, though they do count toward how red it is.
+Eight is a spot about three scales across, or nearly 3% of the fish. So red in spots of 66, 10, 7 and
+6 patches makes a Two-step, and in spots of 66, 10, 8 and 6 makes Stepping stones.
+
 ## Wishes and favors
 
 Each summer, each neighbor wishes for one variety. The table repeats every three summers.

@@ -70,6 +70,11 @@ pub view Guide(on.close) {
     <p class="muted">
       "A grown fish earns up to 50 points for its pattern, 30 for its size and 20 for its tail."
     </p>
+    <p class="muted">
+      "Red flecks of under eight patches don't count as markings, though they do count toward how red "
+      "a fish is. A patch is about the size of one scale, and a fish has 300. So the smallest marking "
+      "is a spot about three scales across, or nearly 3% of the fish."
+    </p>
     <ul class="varieties">
       for variety in Variety.all {
         <li>
