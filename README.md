@@ -25,12 +25,6 @@ saved in the browser.
 
 It's written in Stet, whose pages are experimental. It has been tried only in Chromium.
 
-## Open question
-
-**Should Undo take back the end of a week?** The ticket says only "as far as it can go". It doesn't,
-since you could then see next week's colors and the neighbors' choices, and go back knowing them. It
-would also break the rules that a fish that's given away stays there, and a granted wish stays granted.
-
 ## Undo
 
 Undo, or the key U, takes back your latest move, and the page says which. Press it again for the one
@@ -197,11 +191,13 @@ A brood is hatched from the two fish that you chose, and each fry has a pace wit
 exact average, a tail within 20 and a vigor within 1. No fish shrinks, a pond over 100% full has a
 lower growth rate, a score is from 0 to 100, and the ranking runs from the highest score down.
 
-Only tested: that every picture comes back by itself when the browser restarts its graphics, for
-which `test/graphics.mjs` crashes Chromium's GPU process. So are that a click in the pond goes to the fish that's named, that picking a fish again takes
+Only tested: that a click in the pond goes to the fish that's named, that picking a fish again takes
 its mark away, the figures for crowding and growth, how a pattern is inherited and named, the
 verdict's totals, swimming, and fitting a phone. Generated summers are compared, move by move, with
 a plain model that has its own figures, tastes, turns and Undo. The scenery has only been looked at.
+
+When the browser restarts its graphics, every picture is drawn again as soon as it can be. That's
+only tested too, by `test/graphics.mjs`, which crashes Chromium's GPU process.
 
 ## What the brief left open
 
@@ -235,6 +231,9 @@ a plain model that has its own figures, tastes, turns and Undo. The scenery has 
 - If there's no room to set it aside, the page says that instead, for as long as it's so. The text
   stays where it was, and nothing is saved until there's room, or until you say yes to Start over,
   which discards it. Any other tab that was open then has to be reloaded before it can save.
+- A brood may have no fish that can grant a wish.
+- Visiting an earlier summer forgets the parents that you've chosen.
+- In a very short window, the bowl can open scrolled down.
 - A save doesn't resist editing. One that's within the limits is believed, and the hidden patterns
   can be read from it.
 - The game is in the browser's plain storage. A browser that's killed can lose a minute of moves, and
@@ -256,7 +255,8 @@ a plain model that has its own figures, tastes, turns and Undo. The scenery has 
 The page uses Stet's look, icons, dialog, toasts, tabs, tooltips and shortcuts, and extra/data_table
 for the record. The fish and the wishes aren't in tables, since they're pictures to compare.
 Undo doesn't use toasts, which piled up over its own button on a phone. Nor does it use extra/undo,
-which brings back a whole value, and would give back the looks too.
+which brings back a whole value, and would give back the looks too. The line about a save that can't
+be set aside isn't a toast either, since it has to stay for just as long as it's true.
 
 The record's table brings one opt-out, markup.attribute_text, which `stet review` reports. The owner
 has agreed that it may stay while the record's rows hold only numbers.
