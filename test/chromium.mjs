@@ -44,7 +44,8 @@ export async function withPage(prepare, steps) {
     .find(name => name && spawnSync(name, ["--version"]).status === 0)
   if (!program) throw Error("Chromium wasn't found")
 
-  const server = http.createServer(serve).listen(process.env.PORT, "127.0.0.1")
+  const server = http.createServer(serve).listen(0, "127.0.0.1")
+  await once(server, "listening")
   const profile = fs.mkdtempSync(path.join(os.tmpdir(), "comets-"))
   const chromium = spawn(program, [...flags, `--user-data-dir=${profile}`], {
     stdio: ["ignore", "ignore", "ignore", "pipe", "pipe"],
@@ -58,7 +59,7 @@ export async function withPage(prepare, steps) {
     const { sessionId } = await send("Target.attachToTarget", { targetId, flatten: true })
     await send("Page.enable", {}, sessionId)
     await send("Page.addScriptToEvaluateOnNewDocument", { source: `(${prepare})()` }, sessionId)
-    await send("Page.navigate", { url: process.env.URL }, sessionId)
+    await send("Page.navigate", { url: `http://127.0.0.1:${server.address().port}` }, sessionId)
     async function inPage(work, ...values) {
       const expression = `(${work})(...${JSON.stringify(values)})`
       const reply = await send("Runtime.evaluate", { expression, awaitPromise: true, returnByValue: true }, sessionId)
