@@ -224,7 +224,8 @@ only tested too, by `test/graphics.mjs`, which crashes Chromium's GPU process.
   is within 24 pixels. Presses elsewhere, and keys, work at once.
 - After a press on something that then goes away, such as a dialog, a second press in the same place
   within a second won't open the bowl or hatch a brood. Anything else works at once. The browser
-  doesn't say where a menu's list was pressed, so for a second after that, any place counts.
+  doesn't say where a menu's list was pressed, so for a second after that, any place counts. The pond
+  is one control, so a second tap there can catch a fish that the first one missed.
 - A saved game that can't be read is set aside, without asking, and gives way to a new one. The page
   says so, and keeps the text under "comets.unread", or that key with a number, but has no way to
   bring it back.

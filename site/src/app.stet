@@ -28,7 +28,10 @@ action ask_to_start_over() {
 
   stuck_save = game.stuck_save
   var detail = "Every pond in the village is emptied, and you begin again with forty new fry."
-  if stuck_save is not none { detail += " The saved game that couldn't be read is discarded, for good." }
+  if stuck_save is not none {
+    detail += " The saved game that couldn't be read is discarded, for good."
+  }
+
   if await dialog.confirm(
     "Start over?",
     detail: detail,

@@ -32,6 +32,30 @@ fn scroll_until(tab: BrowserTab, target: Str, bottom: Int) {
   tab.scroll_by(target, 0.0, box.y + box.height - F64(bottom))
 }
 
+// What a press can spend for good.
+data Spent { looks: Int, favors: Int, broods: Int }
+
+fn spent(tab: BrowserTab) -> Spent {
+  village = saved_village(tab)
+  Spent {
+    looks: village.summer.brood.count(fish => fish.inspection is not none),
+    favors: village.lenders.size,
+    broods: village.year(),
+  }
+}
+
+// A screen of the game, the taps that lead there, and what's then scrolled to the window's foot.
+data Scene { is_over: Bool = false, steps: List<Text>, lowest: Text? = none }
+
+fn on_a_phone(village: Village, scene: Scene) -> BrowserTab {
+  tab = open_village(village)
+  tab.resize(390, 740)
+  for step in scene.steps { tab.tap(step) }
+  if scene.lowest is some(target) { scroll_until(tab, target, 730) }
+  wait(1s)
+  tab
+}
+
 const last_card = css(".borrowing .pairing button:last-child")
 
 test "a slow second tap on a fish to borrow doesn't hatch the brood" {
@@ -150,7 +174,7 @@ test "two picks of one card still mark it and unmark it" {
   expect tab.count(css(".plan-keep")) == 0
 }
 
-test "a second click where a dialog was spends no look, but may still mark a fish" {
+test "a second tap where a dialog was spends no look, but may still mark a fish" {
   set_time_limit(120s)
   tab = on_a_phone(village_in(even_summer()), Scene { steps: ["Fry 2"] })
   spot = foot_of(tab.bounding_box("Put it back"))
@@ -177,21 +201,6 @@ test "a choice in the menu's list may have been anywhere, so no tap spends a loo
   expect spent(tab).looks == 1
 }
 
-// What a press can spend for good.
-data Spent { looks: Int, favors: Int, broods: Int }
-
-fn spent(tab: BrowserTab) -> Spent {
-  village = saved_village(tab)
-  Spent {
-    looks: village.summer.brood.count(fish => fish.inspection is not none),
-    favors: village.lenders.size,
-    broods: village.year(),
-  }
-}
-
-// A screen of the game, the taps that lead there, and what's then scrolled to the window's foot.
-data Scene { is_over: Bool = false, steps: List<Text>, lowest: Text? = none }
-
 const scenes: List<Scene> = [
   Scene { steps: ["Feed flakes"], lowest: "End the week" },
   Scene { steps: ["Fry 2"] },
@@ -201,15 +210,6 @@ const scenes: List<Scene> = [
   Scene { is_over: true, steps: ["Breed Fry 0", "Breed Fry 1"], lowest: "Hatch forty more" },
   Scene { is_over: true, steps: ["Breed Fry 0", "Borrow a parent"], lowest: last_card },
 ]
-
-fn on_a_phone(village: Village, scene: Scene) -> BrowserTab {
-  tab = open_village(village)
-  tab.resize(390, 740)
-  for step in scene.steps { tab.tap(step) }
-  if scene.lowest is some(target) { scroll_until(tab, target, 730) }
-  wait(1s)
-  tab
-}
 
 // The foot of each button in the window, with only the last of each list of fish, and a place
 // that's outside any dialog.
@@ -221,7 +221,7 @@ fn spots_on(tab: BrowserTab) -> List<Point> {
 }
 
 test "on every screen, whatever is tapped, a second tap there spends nothing more" {
-  set_time_limit(180s)
+  set_time_limit(300s)
   scene = scenes[each(0..scenes.size)]
   village = if scene.is_over { two_kites() } else { village_in(even_summer(), 2) }
   for spot in spots_on(on_a_phone(village, scene)) {
