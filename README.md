@@ -198,6 +198,7 @@ a plain model that has its own figures, tastes, turns and Undo. The scenery has 
 
 When the browser restarts its graphics, every picture is drawn again as soon as it can be. That's
 only tested too, by `test/graphics.mjs`, which crashes Chromium's GPU process.
+`slow/graphics.mjs` does so in the bowl, the Guide and the tour, and has to be run by hand.
 
 ## What the brief left open
 

@@ -224,13 +224,19 @@ test "on every screen, whatever is tapped, a second tap there spends nothing mor
   set_time_limit(300s)
   scene = scenes[each(0..scenes.size)]
   village = if scene.is_over { two_kites() } else { village_in(even_summer(), 2) }
-  for spot in spots_on(on_a_phone(village, scene)) {
-    tab = on_a_phone(village, scene)
+  var tab = on_a_phone(village, scene)
+  start = (tab.screen(), tab.bounding_box(css("html")))
+  for spot in spots_on(tab) {
+    if (tab.screen(), tab.bounding_box(css("html"))) != start {
+      tab.close()
+      tab = on_a_phone(village, scene)
+    }
+
     tap_at(tab, spot)
     once = spent(tab)
     wait(900ms)
     tap_at(tab, spot)
     expect spent(tab) == once
-    tab.close()
+    wait(1s)
   }
 }
