@@ -1,10 +1,10 @@
 import json
 import test_tabs { css, open_blank_tab, open_tab, role, wait }
 import ./keeper { open_game, open_saved, open_village, pass_week, saved_summer }
-import ./rules/granting { make_clear, thinned_to }
-import ./rules/reckoning { scored_summer }
-import ./rules/summer { even_summer, ids, play_week, play_wishless_week }
-import ./rules/village { edited_save, two_kites, village_in }
+import ./testing/samples {
+  down_to_six, edited_save, even_summer, ids, make_clear, play_wishless_week, scored_summer,
+  thinned_to, two_kites, village_in,
+}
 
 with test_tabs
 
@@ -71,9 +71,7 @@ test "the first pick after starting over lifts a fish into the bowl" {
 
 test "however a new brood comes, the page is just as a reload would leave it" {
   set_time_limit(180s)
-  var summer = even_summer()
-  for _ in 1..10 { play_week(edit summer, ids(6, 40)) }
-  tab = open_game(summer)
+  tab = open_game(down_to_six())
   last_steps = ["Fry 2", "Keep it", "Offer", "Feed flakes", "End the summer", "Old Bram (9)"]
   ways: List<List<Text>> = [
     ["Breed Fry 0", "Breed Fry 1", "Hatch forty more"],

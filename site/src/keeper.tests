@@ -3,8 +3,9 @@ import json
 import test_tabs { BrowserTab, css, open_blank_tab, wait }
 import ./rules/look { Shade }
 import ./rules/summer { Summer }
-import ./rules/village { Village, village_in }
+import ./rules/village { Village }
 import ./scene/skin { shade_of }
+import ./testing/samples { village_in }
 
 pub fn open_game(summer: Summer) -> BrowserTab { open_village(village_in(summer)) }
 

@@ -1,62 +1,11 @@
 // Summers in which wishes are granted, or nearly are.
-import ./calendar { Week, Year }
+import ../testing/samples {
+  all_favors, ids, make_clear, nearly_clear, play_week, thinned_to, village_in, with_fish,
+}
 import ./fish { is_granted }
-import ./genes { nearly_clear, with_pigment }
-import ./judging { Variety, clear_variety }
+import ./judging { Variety }
 import ./neighbors { Neighbor }
-import ./pattern { Pattern }
-import ./specimens { model_pattern }
-import ./summer { FishId, Summer, even_summer, ids, play_week, with_fish }
-import ./village { all_favors, village_in }
-
-// It's this week, and Fry 0 onward are the `count` at home. All have bronze until the summer's end.
-pub fn thinned_to(count: Int, week: Week) -> Summer {
-  var summer = even_summer()
-  slow = with_pigment(summer.brood[0].genes, 100, it => it.skin(10).has(:bronze))
-  for id in 0..40 { summer = with_fish(summer, id, fish => fish.genes = slow) }
-  for _ in 1..week { play_week(edit summer, ids(count, 40)) }
-  expect summer.home_count() == count
-  summer
-}
-
-// Makes a fish one of a variety, and clear by week 6. If `percent_red` is given, it's just so red.
-pub fn make_clear(
-  edit summer: Summer,
-  id: FishId,
-  variety: Variety,
-  length: Int = 100,
-  percent_red: Int? = none,
-) {
-  for spread in 0..30 {
-    for seed in 3..20 {
-      summer = with_fish(summer, id, fish => {
-        model = model_pattern(if percent_red is none { variety } else { :ember })
-        fish.genes.pattern = Pattern { ..model, spread: i8(spread), seed: u16(seed) }
-        fish.genes.pace = 180
-        fish.length = length
-      })
-
-      look = summer.brood[id].look(6)
-      is_red_enough = percent_red is none or look.percentages()[0].1 == percent_red
-      if clear_variety(look) == variety and is_red_enough { return }
-    }
-  }
-
-  panic("no pattern suits")
-}
-
-// A finished summer, as if the first fish in each of these neighbors' ponds had granted their wish.
-pub fn with_wishes(take summer: Summer, neighbors: [Neighbor], year: Year = 1) -> Summer {
-  for neighbor in neighbors {
-    id = summer.brood.find_where(it => it.pond == :neighbor(neighbor)) else panic("it has fish")
-    summer = with_fish(summer, id, fish => {
-      fish.genes.pattern = model_pattern(neighbor.wish(year))
-      fish.granted_wish = neighbor.wish(year)
-    })
-  }
-
-  summer
-}
+import ./summer { Summer }
 
 // Who took each fish that left in the week just ended, and for what wish.
 fn last_gifts(summer: Summer) -> List<Text> {

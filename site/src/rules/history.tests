@@ -1,6 +1,6 @@
-import ./reckoning { scored_summer }
-import ./summer { Refusal, even_summer, play_week }
-import ./village { Pick, Village, village_in }
+import ../testing/samples { even_summer, play_week, scored_summer, village_in }
+import ./summer { Refusal }
+import ./village { Pick, Village }
 
 fn play(edit village: Village, edit history: History, moves: [Move]) {
   for move in moves {

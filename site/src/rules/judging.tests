@@ -1,13 +1,4 @@
-import ./look { Shade, showing }
-
-// A white fish, with a red band across each row that's marked with a #.
-pub fn banded(marks: Str) -> Look {
-  skin = List.filled_by(patch_count, patch => {
-    if marks.bytes.get(patch / columns) == '#' { Shade.red } else { Shade.white }
-  })
-
-  Look { skin, length: 140, tail: 80 }
-}
+import ../testing/samples { banded, showing, with_markings }
 
 expect variety_of(banded("")) == :snow
 expect variety_of(banded("..#######")) == :red_cap
@@ -44,18 +35,6 @@ expect judge(Look { ..banded(""), length: 90, tail: 50 }).total() == 5
 expect clear_variety(showing(red: 300)) == :scarlet
 expect clear_variety(showing(red: 299)) is none
 expect clear_variety(showing()) is none
-
-// A white fish with separate red markings of these sizes, each filled in row by row from the nose.
-pub fn with_markings(sizes: [Int]) -> Look {
-  var look = Look { ..banded(""), length: 100, tail: 50 }
-  var row = 0
-  for size in sizes {
-    for patch in 0..size { look.skin[row * columns + patch] = :red }
-    row += size.ceil_div(columns) + 1
-  }
-
-  look
-}
 
 test "red of seven patches is a fleck, and of eight is a marking" {
   (flecked, marked) = (with_markings([66, 10, 7, 6]), with_markings([66, 10, 8, 6]))

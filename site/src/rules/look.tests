@@ -1,11 +1,4 @@
-// A fish that is red from its nose, then white, and then bronze for whatever is left.
-pub fn showing(red: Int = 0, white: Int = 0, length: Int = 50, tail: Int = 50) -> Look {
-  skin = List.filled_by(patch_count, patch => {
-    if patch < red { Shade.red } else if patch < red + white { Shade.white } else { Shade.bronze }
-  })
-
-  Look { skin, length, tail }
-}
+import ../testing/samples { showing }
 
 expect showing().percentages() == [(:red, 0), (:white, 0), (:bronze, 100)]
 expect showing(red: 90, white: 30).percentages() == [(:red, 30), (:white, 10), (:bronze, 60)]

@@ -1,6 +1,7 @@
 // A plain model of a summer. It takes each fish's skin and adult variety from the game, and works
 // out all the rest with figures of its own, so don't make it share the game's helpers.
 import json
+import ../testing/samples { village_in }
 import ./fish { Plan, Pond }
 import ./genes { Genes }
 import ./growth { Food }
@@ -9,7 +10,7 @@ import ./judging { Variety, judge }
 import ./look { Look }
 import ./neighbors { Neighbor }
 import ./summer { FishId }
-import ./village { Move, Village, village_in }
+import ./village { Move, Village }
 
 const rota: List<List<Neighbor>> = [
   [:bram, :pia], [:akane, :whitlock], [:pia, :akane], [:whitlock, :bram],

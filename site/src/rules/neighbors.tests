@@ -1,4 +1,4 @@
-import ./look { showing }
+import ../testing/samples { showing }
 
 const red = showing(red: 90, white: 10)
 const white = showing(red: 10, white: 80)

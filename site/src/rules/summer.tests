@@ -1,35 +1,12 @@
 import random
+import ../testing/samples { ids, play_week, some_summer }
 import ./fish { fish_in }
 import ./look { patch_count }
 
-pub fn some_summer(seed: Int) -> Summer {
-  var rng = random.new(seed)
-  (mother, father) = (Genes.wild(edit rng), Genes.wild(edit rng))
-  Summer.hatch(mother, father, Seeds(seed))
+// Only this module can set a summer's fields, so testing/samples.tests makes its own by this.
+pub fn summer_of(take brood: List<Fish>, week: Week, take meals: List<Food>) -> Summer {
+  Summer { brood, week, meals }
 }
-
-// Feeds flakes, offers those of these fish that are still at home, and ends the week.
-pub fn play_week(edit summer: Summer, offered: [Int], year: Year = 1) {
-  feed_and_offer(edit summer, offered)
-  summer.end_week(year)
-}
-
-// The same, as a week went before the neighbors had wishes.
-pub fn play_wishless_week(edit summer: Summer, offered: [Int]) {
-  feed_and_offer(edit summer, offered)
-  gifts = neighbors.share_out(summer.pail(), summer.week, summer.most_gifts(), 1, [])
-  brood = a_week_later(summer.brood, gifts, summer.week, 100)
-  summer = Summer { ..summer, brood, week: summer.week + 1 }
-}
-
-fn feed_and_offer(edit summer: Summer, offered: [Int]) {
-  summer.feed(:flakes)
-  for id in offered {
-    if summer.brood[id].is_home() { summer.set_plan(id, :offer) }
-  }
-}
-
-pub fn ids(from: Int, to: Int) -> List<Int> { List.filled_by(to - from, i => from + i) }
 
 test "forty fish hatch, each with a name of its own" (seed: u8) {
   expect Set.of(some_summer(seed).brood.map(fish => fish.name)).size == 40
@@ -137,18 +114,4 @@ test "whatever is offered, the ponds share the forty fish, and no patch changes 
       }
     }
   }
-}
-
-// A brood that's easy to do sums on. Each fish is 50 mm long, and grows 10 mm in a week.
-pub fn even_summer() -> Summer {
-  Summer {
-    brood: some_summer(1).brood.map(fish => {
-      Fish { ..fish, name: "Fry {fish.id}", length: 50, genes: Genes { ..fish.genes, vigor: 10 } }
-    }),
-  }
-}
-
-pub fn with_fish(take summer: Summer, id: FishId, change: fn(edit Fish)) -> Summer {
-  change(edit summer.brood[id])
-  summer
 }

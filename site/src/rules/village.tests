@@ -1,29 +1,13 @@
+import ../testing/samples {
+  Save, all_favors, breed, edited_save, even_summer, ids, scored_summer, two_kites, village_in,
+  village_of, with_fish, with_wishes,
+}
 import ./fish { Inspection, fish_in }
-import ./granting { with_wishes }
 import ./growth { Food }
-import ./reckoning { scored_summer }
-import ./summer { even_summer, ids, play_week, with_fish }
 
-// No wish was granted in the summers before this one.
-pub fn village_in(summer: Summer, year: Year = 1) -> Village {
-  village_of(List.filled_by(year - 1, _ => scored_summer(0)) + [summer])
-}
-
-// All but the last of these summers are over, and kept their first two fish.
-pub fn village_of(summers: [Summer]) -> Village {
-  var village = Village(1)
-  for past, summer in summers {
-    if past > 0 { breed(edit village, 0, 1, 9) }
-    village = Village { ..village, summer }
-  }
-
-  village
-}
-
-// Spawns two fish of this summer's brood.
-fn breed(edit village: Village, mother: FishId, father: FishId, seed: Int) {
-  year = village.year()
-  village.spawn(Pick { year, id: mother }, Pick { year, id: father }, seed)
+// Only this module can set a village's fields, so testing/samples.tests makes its own by this.
+pub fn with_summer(take village: Village, take summer: Summer) -> Village {
+  Village { ..village, summer }
 }
 
 test "with no favors, only two different grown fish of the keeper's own can spawn" {
@@ -42,16 +26,6 @@ test "the young take their pace from both of the chosen parents" {
   var village = village_in(with_fish(summer, 5, fish => fish.genes.pace = 130))
   breed(edit village, 2, 5, each(0..5))
   expect 147 <= village.summer.brood.sum(fish => fish.genes.pace) / 40 <= 163
-}
-
-// These are Mrs. Akane's, Dr. Whitlock's, Little Pia's and Old Bram's.
-pub fn all_favors(village: Village) -> List<Int> { Neighbor.all.map(it => village.favors(it)) }
-
-// It's the end of summer 2. Little Pia owes a favor from summer 1, when she took a Kite. One of the
-// keeper's six is a Kite too.
-pub fn two_kites() -> Village {
-  first = with_fish(with_wishes(scored_summer(0), [:pia]), 11, fish => fish.name = "Kite")
-  village_of([first, with_fish(scored_summer(0), 2, fish => fish.name = "Kite")])
 }
 
 const her_kite = Pick { year: 1, id: 11 }
@@ -82,33 +56,6 @@ test "nothing hatches from two borrowed fish, the millpond, or a neighbor who ow
   expect all_favors(village) == [0, 0, 2, 2]
   village.spawn(my_kite, brams, 9)
   expect all_favors(village) == [0, 0, 2, 1]
-}
-
-// A saved game with none of the rules, as someone might edit it by hand.
-pub data Save {
-  summer: SavedSummer,
-  mother: Parent,
-  father: Parent,
-  earlier_broods: List<List<Fish>>,
-  lenders: List<Neighbor>,
-}
-
-pub data SavedSummer { brood: List<Fish>, week: Int, meals: List<Food> }
-pub Save is Json
-
-// It's week 5 of the second summer. Fish 0 to 5 were sketched in week 1, and 6 to 11 left in
-// week 2.
-pub fn edited_save(change: fn(edit Save)) -> Text {
-  var village = village_in(scored_summer(0))
-  breed(edit village, 3, 4, 9)
-  for id in 0..6 { village.summer.inspect(id) }
-  for week in 1..5 {
-    play_week(edit village.summer, ids(6, if week == 2 { 12 } else { 6 }))
-  }
-
-  var save = json.decode<Save>(json.encode(village))
-  change(edit save)
-  json.encode(save)
 }
 
 fn is_believed(change: fn(edit Save)) -> Bool {

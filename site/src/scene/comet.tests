@@ -4,7 +4,8 @@ import ../keeper { open_game, shade_on }
 import ../rules/genes { Genes }
 import ../rules/look { patch_count }
 import ../rules/pattern { Blotch, Pattern }
-import ../rules/summer { Summer, even_summer, play_week, with_fish }
+import ../rules/summer { Summer }
+import ../testing/samples { even_summer, play_week, with_fish }
 
 // A pixel of a portrait, and the patch that it should show.
 data Spot { x: Int, y: Int, row: Int, column: Int }

@@ -1,4 +1,4 @@
-import ../rules/genes { some_genes }
+import ../testing/samples { some_genes }
 
 // Names a pixel's color as a person would. Water has no shade.
 pub fn shade_of(red: Int, green: Int, blue: Int) -> Shade? {

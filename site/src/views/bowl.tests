@@ -1,8 +1,8 @@
 import test_tabs { css, open_tab, role }
 import ../keeper { open_game, pass_week, shade_on }
-import ../rules/genes { made_plain, nearly_clear }
 import ../rules/look { Shade }
-import ../rules/summer { Summer, even_summer, play_week, with_fish }
+import ../rules/summer { Summer }
+import ../testing/samples { even_summer, made_plain, nearly_clear, play_week, with_fish }
 import ./portrait { describe }
 
 with test_tabs

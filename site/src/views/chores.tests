@@ -1,6 +1,6 @@
 import test_tabs { css }
 import ../keeper { open_game, pass_week }
-import ../rules/summer { even_summer }
+import ../testing/samples { even_summer }
 
 with test_tabs
 

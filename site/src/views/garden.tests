@@ -1,8 +1,8 @@
 import test_tabs { BrowserTab, css, open_tab, role, wait }
 import ../keeper { open_game, pass_week, save_unheard, saved_summer }
-import ../rules/genes { made_plain, with_pigment }
 import ../rules/look { Shade }
-import ../rules/summer { Summer, even_summer, play_week, with_fish }
+import ../rules/summer { Summer }
+import ../testing/samples { even_summer, made_plain, play_week, with_fish, with_pigment }
 
 with test_tabs
 

@@ -1,7 +1,7 @@
 import test_tabs { css }
 import ../keeper { open_game }
-import ../rules/judging { judge, with_markings }
-import ../rules/summer { even_summer }
+import ../rules/judging { judge }
+import ../testing/samples { even_summer, with_markings }
 
 with test_tabs
 

@@ -1,11 +1,10 @@
 import json
 import test_tabs { css, role }
 import ../keeper { is_in_view, open_game, open_village, saved_summer, saved_village, shade_on }
-import ../rules/genes { made_plain }
-import ../rules/granting { with_wishes }
-import ../rules/reckoning { scored_summer }
-import ../rules/summer { with_fish }
-import ../rules/village { Village, all_favors, two_kites }
+import ../rules/village { Village }
+import ../testing/samples {
+  all_favors, made_plain, scored_summer, two_kites, with_fish, with_wishes,
+}
 
 with test_tabs
 

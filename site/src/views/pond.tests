@@ -1,23 +1,25 @@
 import test_tabs { BrowserTab, TestColor, css, wait }
 import ../keeper { open_game, pass_week }
 import ../rules/fish { Plan }
-import ../rules/genes { Genes, made_plain, some_genes, with_pigment }
+import ../rules/genes { Genes }
 import ../rules/look { Shade }
-import ../rules/reckoning { scored_summer }
-import ../rules/summer { Summer, even_summer, ids, play_week, with_fish }
+import ../rules/summer { Summer }
 import ../scene/skin { shade_of }
+import ../testing/samples {
+  down_to_six, even_summer, ids, made_plain, play_week, scored_summer, some_genes, with_fish,
+  with_pigment,
+}
 
 with test_tabs
 
 // The last week, with six fish left. Fry 4 is red, and the others are white.
 fn one_red_fish() -> Summer {
-  var summer = even_summer()
+  var summer = down_to_six()
   for id in 0..6 {
     color = if id == 4 { Shade.red } else { Shade.white }
     summer = with_fish(summer, id, fish => fish.genes = made_plain(fish.genes, color))
   }
 
-  for _ in 1..10 { play_week(edit summer, ids(6, 40)) }
   summer
 }
 

@@ -1,9 +1,8 @@
 import test_tabs { BoundingBox, BrowserTab, css, wait }
 import ../keeper { open_game, open_village, pass_week, saved_village }
-import ../rules/reckoning { scored_summer }
-import ../rules/summer { even_summer, ids, play_week }
-import ../rules/village { Village, two_kites, village_in }
+import ../rules/village { Village }
 import ../scene/point { Point }
+import ../testing/samples { down_to_six, even_summer, scored_summer, two_kites, village_in }
 
 with test_tabs
 
@@ -104,11 +103,9 @@ test "a slow second tap on the button that ends a week, or hatches, spends no lo
 
 test "for a second after borrowing, ending a week or a summer, or hatching, a press there does nothing" {
   set_time_limit(180s)
-  var last_week = even_summer()
-  for _ in 1..10 { play_week(edit last_week, ids(6, 40)) }
   (village, scene) = each(
     (village_in(even_summer()), Scene { steps: ["Keep", "Feed flakes"], lowest: "End the week" }),
-    (village_in(last_week), Scene { steps: ["Feed flakes"], lowest: "End the summer" }),
+    (village_in(down_to_six()), Scene { steps: ["Feed flakes"], lowest: "End the summer" }),
     (two_kites(), Scene { steps: ["Breed Fry 0", "Breed Fry 1"], lowest: "Hatch forty more" }),
     (two_kites(), Scene { steps: ["Breed Fry 0", "Borrow a parent"], lowest: last_card }),
   )

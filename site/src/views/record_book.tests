@@ -1,10 +1,8 @@
 import test_tabs { css, role }
 import ../keeper { open_game, open_village }
-import ../rules/granting { with_wishes }
-import ../rules/reckoning { scored_summer }
 import ../rules/specimens { model_pattern }
-import ../rules/summer { Summer, even_summer, with_fish }
-import ../rules/village { village_of }
+import ../rules/summer { Summer }
+import ../testing/samples { even_summer, scored_summer, village_of, with_fish, with_wishes }
 
 with test_tabs
 

@@ -1,8 +1,6 @@
 import test_tabs { BrowserTab, css, open_tab }
 import ../keeper { is_in_view, open_game, open_village, pass_week, save_unheard, saved_summer }
-import ../rules/granting { thinned_to }
-import ../rules/summer { even_summer }
-import ../rules/village { village_in }
+import ../testing/samples { even_summer, thinned_to, village_in }
 
 with test_tabs
 

@@ -1,10 +1,6 @@
 import test_tabs { css, role, wait }
 import ../keeper { open_game, open_village, shade_on }
-import ../rules/genes { ever_changing }
-import ../rules/reckoning { scored_summer }
-import ../rules/summer { ids, with_fish }
-import ../rules/village { village_of }
-import ../rules/granting { with_wishes }
+import ../testing/samples { ever_changing, ids, scored_summer, village_of, with_fish, with_wishes }
 import ./portrait { describe }
 
 with test_tabs

@@ -1,9 +1,8 @@
 import test_tabs { css }
 import ../keeper { open_game, open_village, pass_week }
-import ../rules/summer { even_summer }
-import ../rules/village { village_in, village_of }
-import ../rules/granting { make_clear, thinned_to, with_wishes }
-import ../rules/reckoning { scored_summer }
+import ../testing/samples {
+  even_summer, make_clear, scored_summer, thinned_to, village_in, village_of, with_wishes,
+}
 import ./portrait { describe }
 
 with test_tabs
