@@ -1,6 +1,8 @@
 import json
-import test_tabs { css, open_blank_tab, open_tab, role, wait }
-import ./keeper { open_game, open_saved, open_village, pass_week, saved_summer }
+import test_tabs { css, role, wait }
+import ./testing/keeper {
+  click_each, new_tab, open_game, open_page, open_saved, open_village, pass_week, saved_summer,
+}
 import ./testing/samples {
   down_to_six, edited_save, even_summer, ids, make_clear, play_wishless_week, scored_summer,
   thinned_to, two_kites, village_in,
@@ -10,8 +12,7 @@ with test_tabs
 
 test "a first visit hatches forty fish, and a reload finds the same ones" {
   set_time_limit(120s)
-  tab = open_tab("/")
-  tab.set_frame_rate(2)
+  tab = open_page()
   expect tab.is_visible(role(:img, "A pond with 40 goldfish"))
   names = tab.texts(css(".roster .name"))
   tab.reload()
@@ -26,20 +27,14 @@ test "a first visit hatches forty fish, and a reload finds the same ones" {
 
 test "a second tab finds the same forty, before any move is made" {
   set_time_limit(120s)
-  (first, second) = (open_blank_tab(), open_blank_tab())
-  for tab in [first, second] {
-    tab.set_frame_rate(2)
-    tab.visit("/")
-  }
-
+  (first, second) = (open_page(), open_page())
   names = saved_summer(first).brood.map(fish => fish.name)
   for tab in [first, second] { expect tab.texts(css(".roster .name")) == names }
 }
 
 test "a first visit can be played in a browser that has no room to save it" {
   set_time_limit(120s)
-  tab = open_blank_tab()
-  tab.set_frame_rate(2)
+  tab = new_tab()
   tab.set_storage_full(true)
   tab.visit("/")
   names = tab.texts(css(".roster .name"))
@@ -77,8 +72,8 @@ test "however a new brood comes, the page is just as a reload would leave it" {
     ["Breed Fry 0", "Breed Fry 1", "Hatch forty more"],
     ["Start over", "Empty the ponds"],
   ]
-  for step in last_steps { tab.click(step) }
-  for step in ways[each(0..ways.size)] { tab.click(step) }
+  click_each(tab, last_steps)
+  click_each(tab, ways[each(0..ways.size)])
 
   screen = tab.screen()
   tab.reload()
@@ -140,7 +135,7 @@ test "a game from before there were wishes carries on, with none granted" {
 
   // Her wish can still be granted.
   pass_week(tab)
-  for step in ["Offer", "Fry 3", "Feed flakes", "End the summer"] { tab.click(step) }
+  click_each(tab, ["Offer", "Fry 3", "Feed flakes", "End the summer"])
   expect tab.is_visible("Fry 3 granted Mrs. Akane's wish for an Ember.")
 }
 
@@ -159,8 +154,7 @@ test "whatever was saved, the page says that it's lost just when it has been rep
   (cut_short, from_another_version) = (sound.first_bytes(900), sound.replace("flakes", "peas"))
   texts: List<Text?> = [none, sound, "", "null", cut_short, from_another_version]
   text = texts[each(0..texts.size)]
-  tab = open_blank_tab()
-  tab.set_frame_rate(2)
+  tab = new_tab()
   tab.store(:local, "comets", text)
   tab.visit("/")
 
@@ -215,7 +209,7 @@ test "a whole summer, played on a phone, ends at the top with the six that were 
   tab.resize(390, 800)
   keepers = [3, 11, 19, 27, 35, 39].map(id => "Fry {id}")
   tab.click("Keep")
-  for name in keepers { tab.click(name) }
+  click_each(tab, keepers)
   for week in 1..10 {
     if week <= 6 { tab.click("Offer all but keepers") }
     pass_week(tab)

@@ -1,6 +1,6 @@
 import random
-import test_tabs { BrowserTab, css, open_blank_tab, open_tab }
-import ./keeper { open_saved, pass_week }
+import test_tabs { BrowserTab, css }
+import ./testing/keeper { click_each, new_tab, open_page, open_saved, pass_week }
 
 with test_tabs
 
@@ -19,10 +19,10 @@ test "a damaged save with no room for a copy stays until Start over, and then sa
   expect not says(tab, "has been set aside")
   expect says(tab, "no room to set it aside. Start over will discard it.")
   pass_week(tab)
-  for step in ["Start over", "Cancel"] { tab.click(step) }
+  click_each(tab, ["Start over", "Cancel"])
   expect tab.stored(:local, "comets") == text
 
-  for step in ["Start over", "Empty the ponds"] { tab.click(step) }
+  click_each(tab, ["Start over", "Empty the ponds"])
   screen = tab.screen()
   tab.reload()
   expect tab.screen() == screen and not says(tab, "no room")
@@ -40,8 +40,7 @@ test "a damaged save with room for a copy is set aside whole" {
 
 test "a short damaged save isn't said to be set aside in storage that takes no more writes" {
   set_time_limit(120s)
-  tab = open_blank_tab()
-  tab.set_frame_rate(2)
+  tab = new_tab()
   tab.store(:local, "comets", "short")
   tab.set_storage_full(true)
   tab.visit("/")
@@ -87,7 +86,7 @@ test "whatever happens, the page is truthful about a damaged save, and loses non
         tab.click(css(".roster li:first-child button"))
       }
       :reload => tab.reload()
-      :cancel => for step in ["Start over", "Cancel"] { tab.click(step) }
+      :cancel => click_each(tab, ["Start over", "Cancel"])
       :start_over => {
         tab.click("Start over")
         is_discarded = tab.has_text(css("dialog"), "discard")
@@ -119,11 +118,10 @@ test "whatever happens, the page is truthful about a damaged save, and loses non
 test "a second tab stops saying that there's no room once the first has started over" {
   set_time_limit(180s)
   first = open_saved("x".repeat(3_000_000))
-  second = open_tab("/")
-  second.set_frame_rate(2)
+  second = open_page()
   pass_week(second)
   expect says(first, "no room") and says(second, "no room")
-  for step in ["Start over", "Empty the ponds"] { first.click(step) }
+  click_each(first, ["Start over", "Empty the ponds"])
   expect not says(second, "no room") and not says(second, "has been set aside")
 
   // Its own game still isn't saved, since that would erase the first tab's, and it says so.

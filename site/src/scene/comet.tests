@@ -1,10 +1,10 @@
 import random
 import test_tabs { css }
-import ../keeper { open_game, shade_on }
 import ../rules/genes { Genes }
 import ../rules/look { patch_count }
 import ../rules/pattern { Blotch, Pattern }
 import ../rules/summer { Summer }
+import ../testing/keeper { open_game, shade_on }
 import ../testing/samples { even_summer, play_week, with_fish }
 
 // A pixel of a portrait, and the patch that it should show.

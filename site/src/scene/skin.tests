@@ -1,12 +1,5 @@
+import ../testing/keeper { shade_of }
 import ../testing/samples { some_genes }
-
-// Names a pixel's color as a person would. Water has no shade.
-pub fn shade_of(red: Int, green: Int, blue: Int) -> Shade? {
-  // A white fin is a touch greener than it is red, but far lighter than any water.
-  if red > 230 and green > 230 and blue > 230 { return :white }
-  if red <= green { return none }
-  if blue > 130 { :white } else if red > 2 * green { :red } else { :bronze }
-}
 
 // The shade of the pixel in the middle of a patch.
 fn painted_shade(pixels: [u8], row: Int, column: Int) -> Shade? {

@@ -1,7 +1,7 @@
-import test_tabs { css, open_tab, role }
-import ../keeper { open_game, pass_week, shade_on }
+import test_tabs { css, role }
 import ../rules/look { Shade }
 import ../rules/summer { Summer }
+import ../testing/keeper { open_game, open_page, pass_week, shade_on }
 import ../testing/samples { even_summer, made_plain, nearly_clear, play_week, with_fish }
 import ./portrait { describe }
 
@@ -73,8 +73,7 @@ test "the bowl empties when another tab ends the week" {
   first = open_game(even_summer())
   first.click("Fry 0")
   expect first.count(css(".bowl")) == 1
-  second = open_tab("/")
-  second.set_frame_rate(2)
+  second = open_page()
   pass_week(second)
   expect first.count(css(".bowl")) == 0
 }

@@ -1,5 +1,5 @@
 import test_tabs { css }
-import ../keeper { open_game, pass_week }
+import ../testing/keeper { open_game, pass_week }
 import ../testing/samples { even_summer }
 
 with test_tabs

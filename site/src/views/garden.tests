@@ -1,7 +1,7 @@
-import test_tabs { BrowserTab, css, open_tab, role, wait }
-import ../keeper { open_game, pass_week, save_unheard, saved_summer }
+import test_tabs { BrowserTab, css, role, wait }
 import ../rules/look { Shade }
 import ../rules/summer { Summer }
+import ../testing/keeper { click_each, open_game, open_page, pass_week, save_unheard, saved_summer }
 import ../testing/samples { even_summer, made_plain, play_week, with_fish, with_pigment }
 
 with test_tabs
@@ -10,7 +10,7 @@ test "offered fish go to the neighbors who like them, and leave the pond" {
   set_time_limit(120s)
   tab = open_game(with_fish(even_summer(), 3, fish => fish.genes.tail = 110))
   tab.click("Offer")
-  for name in ["Fry 3", "Fry 1", "Fry 8"] { tab.click(name) }
+  click_each(tab, ["Fry 3", "Fry 1", "Fry 8"])
   expect tab.texts(css(".callers li")) == [
     "Old Bram wants a clear Ember first, then the biggest fish.",
     "Little Pia wants a clear Two-step first, then the longest tail.",
@@ -30,7 +30,7 @@ test "keepers are left out of an offer of the rest, and a second pick undoes the
   set_time_limit(120s)
   tab = open_game(even_summer())
   tab.press("k")
-  for name in ["Fry 4", "Fry 5", "Fry 6", "Fry 5"] { tab.click(name) }
+  click_each(tab, ["Fry 4", "Fry 5", "Fry 6", "Fry 5"])
   tab.click("Offer all but keepers")
   expect tab.is_visible("38 on offer. They'll pick the 6 they like best.")
   expect tab.texts(css(".forecast dd"))[0] == "55% full"
@@ -57,8 +57,7 @@ test "the summer can't end until all but six are on offer" {
 test "two tabs share one pond" {
   set_time_limit(120s)
   first = open_game(even_summer())
-  second = open_tab("/")
-  second.set_frame_rate(2)
+  second = open_page()
   first.click("Feed flakes")
   second.click("Offer all but keepers")
   expect second.is_disabled("Feed duckweed")

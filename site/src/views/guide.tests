@@ -1,6 +1,6 @@
 import test_tabs { css }
-import ../keeper { open_game }
 import ../rules/judging { judge }
+import ../testing/keeper { open_game }
 import ../testing/samples { even_summer, with_markings }
 
 with test_tabs

@@ -1,7 +1,10 @@
 import json
 import test_tabs { css, role }
-import ../keeper { is_in_view, open_game, open_village, saved_summer, saved_village, shade_on }
 import ../rules/village { Village }
+import ../testing/keeper {
+  click_each, is_in_view, open_game, open_village, press_each, saved_summer, saved_village,
+  shade_on,
+}
 import ../testing/samples {
   all_favors, made_plain, scored_summer, two_kites, with_fish, with_wishes,
 }
@@ -79,14 +82,14 @@ test "by keyboard and on a phone, a second borrowed fish takes the place of the 
   tab.press_in("Breed Fry 0", "enter")
   tab.press_in("Borrow a parent", "enter")
   expect not tab.overflows_horizontally(css(".borrowing"))
-  for key in ["tab", "right", "tab", "tab", "enter"] { tab.press(key) }
+  press_each(tab, ["tab", "right", "tab", "tab", "enter"])
   expect tab.texts(css(".pairing [aria-pressed=true] span")) == ["Fry 0", "Fry 10"]
 
   expect tab.is_focused("Borrow a parent")
-  for key in ["enter", "tab", "end", "tab", "tab", "enter"] { tab.press(key) }
+  press_each(tab, ["enter", "tab", "end", "tab", "tab", "enter"])
   expect tab.texts(css(".pairing [aria-pressed=true] span")) == ["Fry 0", "Fry 7"]
   expect not tab.overflows_horizontally(css("html"))
-  for key in ["tab", "enter"] { tab.press(key) }
+  press_each(tab, ["tab", "enter"])
   expect all_favors(saved_village(tab)) == [1, 1, 1, 0]
 }
 
@@ -94,9 +97,7 @@ test "two tabs can't spend one favor twice" {
   set_time_limit(180s)
   var village = two_kites()
   tab = open_village(village)
-  for step in ["Breed Kite", "Borrow a parent", "Breed Fry 13, Little Pia's, of summer 2"] {
-    tab.click(step)
-  }
+  click_each(tab, ["Breed Kite", "Borrow a parent", "Breed Fry 13, Little Pia's, of summer 2"])
 
   village.spawn(Pick { year: 1, id: 11 }, Pick { year: 2, id: 0 }, 9)
   tab.store(:local, "comets", json.encode(village), is_heard: false)
@@ -108,7 +109,7 @@ test "two tabs can't spend one favor twice" {
 test "a tab that's choosing a fish to borrow follows another that starts over" {
   set_time_limit(120s)
   tab = open_village(two_kites())
-  for step in ["Breed Kite", "Borrow a parent"] { tab.click(step) }
+  click_each(tab, ["Breed Kite", "Borrow a parent"])
   tab.store(:local, "comets", json.encode(Village(5)))
   expect tab.is_visible("Week 1 of 10") and tab.count(role(:dialog)) == 0
 }
@@ -119,7 +120,7 @@ test "picking a fish to borrow brings its card and the button that hatches into 
   her_fish = "Breed Fry 13, Little Pia's, of summer 2"
   for (width, height) in [(1280, 720), (390, 740), (320, 568), (740, 360), (900, 600)] {
     tab.resize(width, height)
-    for step in ["Borrow a parent", her_fish] { tab.click(step) }
+    click_each(tab, ["Borrow a parent", her_fish])
     expect is_in_view(tab, her_fish, height) and is_in_view(tab, "Hatch forty more", height)
     tab.reload()
   }

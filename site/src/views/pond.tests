@@ -1,10 +1,9 @@
 import test_tabs { BrowserTab, TestColor, css, wait }
-import ../keeper { open_game, pass_week }
 import ../rules/fish { Plan }
 import ../rules/genes { Genes }
 import ../rules/look { Shade }
 import ../rules/summer { Summer }
-import ../scene/skin { shade_of }
+import ../testing/keeper { click_each, open_game, pass_week, shade_of }
 import ../testing/samples {
   down_to_six, even_summer, ids, made_plain, play_week, scored_summer, some_genes, with_fish,
   with_pigment,
@@ -196,6 +195,6 @@ test "a meal that's undone leaves the water, and one that isn't stays to be eate
   expect has_bloodworms(tab)
   tab.click("Undo")
   expect not has_bloodworms(tab)
-  for step in ["Feed bloodworms", "End the week"] { tab.click(step) }
+  click_each(tab, ["Feed bloodworms", "End the week"])
   expect has_bloodworms(tab)
 }

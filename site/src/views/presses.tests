@@ -1,7 +1,7 @@
 import test_tabs { BoundingBox, BrowserTab, css, wait }
-import ../keeper { open_game, open_village, pass_week, saved_village }
 import ../rules/village { Village }
 import ../scene/point { Point }
+import ../testing/keeper { click_each, open_game, open_village, pass_week, saved_village, tap_each }
 import ../testing/samples { down_to_six, even_summer, scored_summer, two_kites, village_in }
 
 with test_tabs
@@ -49,7 +49,7 @@ data Scene { is_over: Bool = false, steps: List<Text>, lowest: Text? = none }
 fn on_a_phone(village: Village, scene: Scene) -> BrowserTab {
   tab = open_village(village)
   tab.resize(390, 740)
-  for step in scene.steps { tab.tap(step) }
+  tap_each(tab, scene.steps)
   if scene.lowest is some(target) { scroll_until(tab, target, 730) }
   wait(1s)
   tab
@@ -62,7 +62,7 @@ test "a slow second tap on a fish to borrow doesn't hatch the brood" {
   (width, height) = each((390, 740), (375, 667))
   tab = open_village(two_kites())
   tab.resize(width, height)
-  for step in ["Breed Kite", "Borrow a parent"] { tab.tap(step) }
+  tap_each(tab, ["Breed Kite", "Borrow a parent"])
   tab.hover(last_card)
   spot = foot_of(tab.bounding_box(last_card))
   tap_at(tab, spot)
@@ -85,7 +85,7 @@ test "a slow second tap on the button that ends a week, or hatches, spends no lo
   tab = open_game(if is_hatching { scored_summer(25) } else { even_summer() })
   tab.resize(390, 740)
   steps: List<Text> = if is_hatching { ["Breed Fry 0", "Breed Fry 1"] } else { ["Feed flakes"] }
-  for step in steps { tab.tap(step) }
+  tap_each(tab, steps)
   button = if is_hatching { "Hatch forty more" } else { "End the week" }
   scroll_until(tab, button, 730)
   spot = foot_of(tab.bounding_box(button))
@@ -164,7 +164,7 @@ test "a week that's ended by a key leaves no place where a press is ignored" {
 test "two picks of one card still mark it and unmark it" {
   set_time_limit(120s)
   tab = open_game(even_summer())
-  for step in ["Keep", "Fry 4"] { tab.click(step) }
+  click_each(tab, ["Keep", "Fry 4"])
   expect tab.texts(css(".plan-keep .name")) == ["Fry 4"]
   wait(600ms)
   tab.click("Fry 4")

@@ -1,7 +1,7 @@
 import test_tabs { css, role }
-import ../keeper { open_game, open_village }
 import ../rules/specimens { model_pattern }
 import ../rules/summer { Summer }
+import ../testing/keeper { open_game, open_village }
 import ../testing/samples { even_summer, scored_summer, village_of, with_fish, with_wishes }
 
 with test_tabs

@@ -1,5 +1,8 @@
-import test_tabs { BrowserTab, css, open_tab }
-import ../keeper { is_in_view, open_game, open_village, pass_week, save_unheard, saved_summer }
+import test_tabs { BrowserTab, css }
+import ../testing/keeper {
+  click_each, is_in_view, open_game, open_page, open_village, pass_week, press_each, save_unheard,
+  saved_summer,
+}
 import ../testing/samples { even_summer, thinned_to, village_in }
 
 with test_tabs
@@ -22,7 +25,7 @@ test "an undone meal goes back in its tin, and the fish grow on the one that tak
   expect tab.texts(css(".tins")) == ["Plenty", "3 left", "3 left"]
   expect tab.is_disabled("End the week") and tab.is_visible("Feed the fish first.")
 
-  for step in ["Feed duckweed", "End the week"] { tab.click(step) }
+  click_each(tab, ["Feed duckweed", "End the week"])
   summer.feed(:duckweed)
   summer.end_week(1)
   expect saved_summer(tab) == summer and tab.texts(css(".tins")) == ["Plenty", "3 left", "2 left"]
@@ -31,19 +34,19 @@ test "an undone meal goes back in its tin, and the fish grow on the one that tak
 test "a keeper that was offered by mistake gets its star back, and the tool stays in hand" {
   set_time_limit(120s)
   tab = open_game(even_summer())
-  for step in ["Keep", "Fry 4", "Offer", "Fry 4", "Undo"] { tab.click(step) }
+  click_each(tab, ["Keep", "Fry 4", "Offer", "Fry 4", "Undo"])
   expect marked(tab) == ["★ ? Fry 4"] and tab.is_visible("Undid offering Fry 4.")
   expect tab.attribute("Offer", "aria-pressed") == "true"
   tab.click("Undo")
   expect marked(tab).is_empty() and tab.is_visible("Undid keeping Fry 4.")
-  for step in ["Fry 5", "Fry 5", "Undo"] { tab.click(step) }
+  click_each(tab, ["Fry 5", "Fry 5", "Undo"])
   expect marked(tab) == ["➜ ? Fry 5"] and tab.is_visible("Undid unmarking Fry 5.")
 }
 
 test "offering all the rest is one move to undo, and so is taking the offers back" {
   set_time_limit(120s)
   tab = open_game(even_summer())
-  for step in ["Keep", "Fry 0", "Fry 1", "Offer", "Fry 2", "Fry 3", "Fry 4"] { tab.click(step) }
+  click_each(tab, ["Keep", "Fry 0", "Fry 1", "Offer", "Fry 2", "Fry 3", "Fry 4"])
   marks = marked(tab)
   tab.click("Offer all but keepers")
   expect tab.count(css(".plan-offer")) == 38 and tab.texts(css(".forecast dd"))[0] == "55% full"
@@ -59,10 +62,10 @@ test "offering all the rest is one move to undo, and so is taking the offers bac
 test "U does nothing in the bowl, and Undo leaves the look spent and its sketch on the card" {
   set_time_limit(120s)
   tab = open_game(even_summer())
-  for step in ["Feed flakes", "Fry 4"] { tab.click(step) }
+  click_each(tab, ["Feed flakes", "Fry 4"])
   tab.press("u")
   expect saved_summer(tab).meal() == :flakes
-  for step in ["Keep it", "Undo"] { tab.click(step) }
+  click_each(tab, ["Keep it", "Undo"])
   expect marked(tab).is_empty() and tab.is_enabled("End the week")
   tab.click("Undo")
   expect tab.is_visible("Undid feeding flakes.") and tab.is_disabled("End the week")
@@ -72,7 +75,7 @@ test "U does nothing in the bowl, and Undo leaves the look spent and its sketch 
 test "Undo passes over looks, a refusal, and a click that changed nothing" {
   set_time_limit(180s)
   tab = open_game(even_summer())
-  for step in ["Keep", "Fry 0", "Inspect", "Fry 0", "Keep it"] { tab.click(step) }
+  click_each(tab, ["Keep", "Fry 0", "Inspect", "Fry 0", "Keep it"])
   for id in 1..6 {
     tab.click("Fry {id}")
     tab.click("Put it back")
@@ -88,7 +91,7 @@ test "Undo passes over looks, a refusal, and a click that changed nothing" {
 test "a reload keeps what was undone, and leaves nothing to undo" {
   set_time_limit(120s)
   tab = open_game(even_summer())
-  for step in ["Offer", "Fry 4", "Feed bloodworms", "Undo"] { tab.click(step) }
+  click_each(tab, ["Offer", "Fry 4", "Feed bloodworms", "Undo"])
   tab.reload()
   expect marked(tab) == ["➜ ? Fry 4"] and tab.is_visible("Feed the fish first.")
   expect tab.texts(css(".tins")) == ["Plenty", "3 left", "3 left"] and tab.is_disabled("Undo")
@@ -113,14 +116,14 @@ test "Undo is beside the tools at any width, and the cards stay put as it comes 
 test "Undo stops at the end of a week and at starting over, and says so" {
   set_time_limit(120s)
   tab = open_game(even_summer())
-  for step in ["Keep", "Fry 4"] { tab.click(step) }
+  click_each(tab, ["Keep", "Fry 4"])
   pass_week(tab)
   summer = saved_summer(tab)
   tab.press("u")
   expect tab.is_disabled("Undo") and saved_summer(tab) == summer
   expect tab.texts(css("#undo-note")) == ["No meal or mark to undo. Last week is final."]
 
-  for step in ["Fry 4", "Fry 5", "Undo", "Start over", "Empty the ponds"] { tab.click(step) }
+  click_each(tab, ["Fry 4", "Fry 5", "Undo", "Start over", "Empty the ponds"])
   expect tab.is_disabled("Undo")
   expect tab.texts(css("#undo-note")) == ["No meal or mark to undo since hatching or reloading."]
 }
@@ -128,9 +131,8 @@ test "Undo stops at the end of a week and at starting over, and says so" {
 test "of two tabs, only the one that played last can undo, and only its own moves" {
   set_time_limit(120s)
   first = open_game(even_summer())
-  for step in ["Keep", "Fry 4"] { first.click(step) }
-  second = open_tab("/")
-  second.set_frame_rate(2)
+  click_each(first, ["Keep", "Fry 4"])
+  second = open_page()
   expect first.is_enabled("Undo") and second.is_disabled("Undo")
   second.click("Feed bloodworms")
   expect first.is_disabled("Undo")
@@ -161,7 +163,7 @@ test "Undo works in a browser that has no room to save" {
   set_time_limit(120s)
   tab = open_game(even_summer())
   tab.set_storage_full(true)
-  for step in ["Feed flakes", "Keep", "Fry 4", "Undo"] { tab.click(step) }
+  click_each(tab, ["Feed flakes", "Keep", "Fry 4", "Undo"])
   expect marked(tab).is_empty() and tab.is_enabled("End the week")
   tab.click("Undo")
   expect tab.is_visible("Undid feeding flakes.") and tab.is_disabled("End the week")
@@ -174,7 +176,7 @@ test "U does nothing while any dialog is open, wherever the focus has gone" {
   tab = open_game(summer)
   tab.click("Feed flakes")
   for opener in ["Guide", "Record", "Start over", "Fry 0"] {
-    for step in ["Fry 6", opener] { tab.click(step) }
+    click_each(tab, ["Fry 6", opener])
     tab.press("u")
 
     // The refusal's toast can still take the focus, and loses it on being dismissed.
@@ -193,7 +195,7 @@ test "U undoes nothing unseen, and only one move when it's held down" {
   set_time_limit(120s)
   tab = open_village(village_in(even_summer(), 2))
   tab.resize(390, 740)
-  for step in ["Feed flakes", "Offer all but keepers"] { tab.click(step) }
+  click_each(tab, ["Feed flakes", "Offer all but keepers"])
   tab.type("Which summer", "Summer 1")
   tab.press_in("Back to this summer", "u")
   tab.click("Back to this summer")
@@ -238,7 +240,7 @@ test "every key works wherever Tab can put the focus" {
   // A refusal's toast and the notice of a failed save each have a button too.
   tab.click("Fry 6")
   tab.set_storage_full(true)
-  for step in ["Feed bloodworms", "Keep"] { tab.click(step) }
+  click_each(tab, ["Feed bloodworms", "Keep"])
   for _ in 0..30 { tab.click("Fry 0") }
   expect tab.count("Dismiss") == 2
 
@@ -265,7 +267,7 @@ test "the keys work on the notice of a failed save, and leave the browser's own 
   tab.set_storage_full(true)
   tab.click("Feed bloodworms")
   tab.press_in("Dismiss", "k")
-  for key in ["ctrl+u", "alt+u", "meta+u", "ctrl+o"] { tab.press(key) }
+  press_each(tab, ["ctrl+u", "alt+u", "meta+u", "ctrl+o"])
   expect tab.attribute("Keep", "aria-pressed") == "true" and tab.is_enabled("End the week")
   tab.press("u")
   expect tab.is_visible("Undid feeding bloodworms.")

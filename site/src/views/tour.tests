@@ -1,5 +1,5 @@
 import test_tabs { css, role, wait }
-import ../keeper { open_game, open_village, shade_on }
+import ../testing/keeper { open_game, open_village, shade_on }
 import ../testing/samples { ever_changing, ids, scored_summer, village_of, with_fish, with_wishes }
 import ./portrait { describe }
 

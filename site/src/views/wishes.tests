@@ -1,5 +1,5 @@
 import test_tabs { css }
-import ../keeper { open_game, open_village, pass_week }
+import ../testing/keeper { open_game, open_village, pass_week }
 import ../testing/samples {
   even_summer, make_clear, scored_summer, thinned_to, village_in, village_of, with_wishes,
 }
