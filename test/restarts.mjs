@@ -1,104 +1,28 @@
-// What the scripts that restart Chromium's graphics share.
+// What the scripts that restart Chromium's graphics share. All of this runs in Node, and what runs
+// inside the page is in in_page.mjs.
 import assert from "node:assert/strict"
 import { withPage } from "./chromium.mjs"
-
-function prepare() {
-  // Every frame has the same time, so that the fish keep still and pictures can be compared.
-  // Drawing is slow on this GPU, so it's paused while buttons are pressed.
-  const requestFrame = requestAnimationFrame
-  window.isPaused = false
-  window.requestAnimationFrame = draw => requestFrame(() => isPaused ? requestAnimationFrame(draw) : draw(0))
-  window.passFrames = async count => {
-    while (count-- > 0) await new Promise(requestFrame)
-  }
-
-  window.until = async isDone => {
-    while (!isDone()) await passFrames(1)
-  }
-
-  // Each is laid over blue, so that a gap shows.
-  window.pictures = async () => {
-    isPaused = false
-    await passFrames(2)
-    return [...document.querySelectorAll("canvas")].map(canvas => {
-      const pen = new OffscreenCanvas(canvas.width, canvas.height).getContext("2d", { willReadFrequently: true })
-      pen.fillStyle = "blue"
-      pen.fillRect(0, 0, canvas.width, canvas.height)
-      pen.drawImage(canvas, 0, 0)
-      return { kind: canvas.className, levels: pen.getImageData(0, 0, canvas.width, canvas.height).data }
-    })
-  }
-
-  // Those that are off the screen too.
-  window.canvases = new Set()
-  window.restored = 0
-  const getContext = HTMLCanvasElement.prototype.getContext
-  HTMLCanvasElement.prototype.getContext = function (...options) {
-    if (!canvases.has(this)) this.addEventListener("contextrestored", () => restored += 1)
-    canvases.add(this)
-    return getContext.apply(this, options)
-  }
-}
-
-async function press(...targets) {
-  isPaused = true
-  for (const target of targets) {
-    const find = () => [...document.querySelectorAll("button:enabled")].find(button =>
-      target.startsWith(".") ? button.matches(target) : button.textContent.startsWith(target))
-    await until(find)
-    find().click()
-    await passFrames(1)
-  }
-}
-
-async function remember() {
-  window.before = await pictures()
-}
-
-// Given the very same calls, Chromium may round a color a level or two differently, and a pixel or
-// two by more than that.
-async function spoiled() {
-  const after = await pictures()
-  const changes = ({ levels }, i) => levels.filter((level, at) => Math.abs(level - after[i].levels[at]) > 2)
-  return before.filter((picture, i) => changes(picture, i).length > 20).map(picture => picture.kind)
-}
-
-// A browser may lose some canvases and not others. This does to every other one of each size, or
-// to those on the screen, what a restart does to all.
-function lose(which) {
-  const all = [...canvases]
-  const bySize = Object.values(Object.groupBy(all.filter(it => !it.isConnected), it => it.width))
-  const half = parity => bySize.flatMap(alike => alike.filter((_, i) => i % 2 === parity))
-  for (const canvas of { shown: all.filter(it => it.isConnected), even: half(0), odd: half(1) }[which]) {
-    canvas.dispatchEvent(new Event("contextlost"))
-
-    // Chromium goes on showing a copy of a canvas that has only been reset.
-    const { width } = canvas
-    canvas.width = 1
-    canvas.width = width
-    canvas.dispatchEvent(new Event("contextrestored"))
-  }
-}
+import * as page from "./in_page.mjs"
 
 // Opens a new game, and gives `steps` the ways to play it and to lose its pictures.
-export const withGame = steps => withPage(prepare, async ({ inPage, crashGpu }) => {
+export const withGame = steps => withPage(page.prepare, async ({ inPage, crashGpu }) => {
   async function restart() {
-    await inPage(() => restored = 0)
+    await inPage(page.forgetRestores)
     await crashGpu()
-    await inPage(() => until(() => restored > 0 && ![...canvases].some(it => it.getContext("2d").isContextLost())))
+    await inPage(page.waitForRestore)
   }
 
   async function expectMended(when, loss) {
-    await inPage(remember)
+    await inPage(page.remember)
     await loss()
-    assert.deepEqual(await inPage(spoiled), [], `Some pictures didn't come back ${when}.`)
+    assert.deepEqual(await inPage(page.spoiled), [], `Some pictures didn't come back ${when}.`)
   }
 
   await steps({
     restart,
     expectMended,
-    press: (...targets) => inPage(press, ...targets),
-    lose: which => inPage(lose, which),
-    count: selector => inPage(selector => document.querySelectorAll(selector).length, selector),
+    press: (...targets) => inPage(page.press, ...targets),
+    lose: which => inPage(page.lose, which),
+    count: selector => inPage(page.count, selector),
   })
 })

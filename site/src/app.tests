@@ -1,11 +1,11 @@
 import json
-import test_tabs { css, role, wait }
+import test_tabs { css, role }
 import ./testing/keeper {
   click_each, new_tab, open_game, open_page, open_saved, open_village, pass_week, saved_summer,
 }
 import ./testing/samples {
-  down_to_six, edited_save, even_summer, ids, make_clear, play_wishless_week, scored_summer,
-  thinned_to, two_kites, village_in,
+  down_to_six, even_summer, ids, make_clear, play_wishless_week, scored_summer, thinned_to,
+  two_kites, village_in,
 }
 
 with test_tabs
@@ -80,33 +80,6 @@ test "however a new brood comes, the page is just as a reload would leave it" {
   expect tab.is_visible("Week 1 of 10") and tab.screen() == screen
 }
 
-test "a saved game that has one fish twice isn't believed" {
-  set_time_limit(120s)
-  tab = open_game(even_summer())
-  text = tab.stored(:local, "comets") else panic("it was just stored")
-  tab.store(:local, "comets", text.replace(`"id":7,`, `"id":6,`))
-  tab.reload()
-  expect tab.count(css(".roster li")) == 40 and not tab.is_visible("Fry 0")
-
-  // The game that takes its place lasts, and the old text is set aside.
-  names = tab.texts(css(".roster .name"))
-  tab.reload()
-  expect tab.texts(css(".roster .name")) == names
-  expect tab.stored(:local, "comets.unread") == text.replace(`"id":7,`, `"id":6,`)
-}
-
-test "a saved game with no meals, or with giant fish, gives way to one that can be played" {
-  set_time_limit(120s)
-  unfed = edited_save(it => it.summer.meals.clear())
-  giants = edited_save(it => {
-    for edit fish in it.summer.brood { fish.length = 90_000_000_000 }
-  })
-
-  tab = open_saved(each(unfed, giants))
-  pass_week(tab)
-  expect tab.is_visible("Week 2 of 10")
-}
-
 test "a game from before there were wishes carries on, with none granted" {
   set_time_limit(120s)
   var summer = thinned_to(10, 7)
@@ -137,49 +110,6 @@ test "a game from before there were wishes carries on, with none granted" {
   pass_week(tab)
   click_each(tab, ["Offer", "Fry 3", "Feed flakes", "End the summer"])
   expect tab.is_visible("Fry 3 granted Mrs. Akane's wish for an Ember.")
-}
-
-const lost_game = "Your saved game couldn't be read. It has been set aside, and this is a new one."
-
-test "a keeper whose saved game can't be read is told so, even after looking away" {
-  set_time_limit(120s)
-  tab = open_saved(edited_save(it => it.summer.meals.clear()))
-  wait(10s)
-  expect tab.is_visible(lost_game)
-}
-
-test "whatever was saved, the page says that it's lost just when it has been replaced" {
-  set_time_limit(180s)
-  sound = edited_save(_ => {})
-  (cut_short, from_another_version) = (sound.first_bytes(900), sound.replace("flakes", "peas"))
-  texts: List<Text?> = [none, sound, "", "null", cut_short, from_another_version]
-  text = texts[each(0..texts.size)]
-  tab = new_tab()
-  tab.store(:local, "comets", text)
-  tab.visit("/")
-
-  was_replaced = text is not none and tab.stored(:local, "comets") != text
-  expect was_replaced == (text is not none and text != sound)
-  expect tab.is_visible(lost_game) == was_replaced
-  if was_replaced { expect tab.stored(:local, "comets.unread") == text }
-}
-
-test "the guide shows what each pattern is worth, and explains the wishes and Undo" {
-  set_time_limit(120s)
-  tab = open_game(even_summer())
-  tab.click("Guide")
-  expect tab.texts(css(".varieties strong"))[..3]
-    == ["Red cap, 50", "Stepping stones, 45", "Two-step, 38"]
-  expect tab.texts(css(".lore strong"))[3..] == [
-    "Only a clear fish will do.",
-    "Wishes come first.",
-    "Each wish earns 15 points and a favor.",
-    "A slip can be taken back.",
-    "What you've seen stays seen.",
-    "It remembers only this visit.",
-  ]
-  tab.click("Close")
-  expect tab.count(role(:dialog)) == 0
 }
 
 test "on both screens, giving a card the focus rings the same fish as pointing at it" {

@@ -1,9 +1,27 @@
-import test_tabs { css }
+import test_tabs { css, role }
 import ../rules/judging { judge }
 import ../testing/keeper { open_game }
 import ../testing/samples { even_summer, with_markings }
 
 with test_tabs
+
+test "the guide shows what each pattern is worth, and explains the wishes and Undo" {
+  set_time_limit(120s)
+  tab = open_game(even_summer())
+  tab.click("Guide")
+  expect tab.texts(css(".varieties strong"))[..3]
+    == ["Red cap, 50", "Stepping stones, 45", "Two-step, 38"]
+  expect tab.texts(css(".lore strong"))[3..] == [
+    "Only a clear fish will do.",
+    "Wishes come first.",
+    "Each wish earns 15 points and a favor.",
+    "A slip can be taken back.",
+    "What you've seen stays seen.",
+    "It remembers only this visit.",
+  ]
+  tab.click("Close")
+  expect tab.count(role(:dialog)) == 0
+}
 
 // The words between "What the judges look for" and the varieties.
 fn judging_notes() -> Text {
@@ -32,7 +50,9 @@ table described(markings: Int) -> Str {
 test "someone who counts markings as the Guide tells them to agrees with the judges" {
   set_time_limit(120s)
   notes = judging_notes()
-  smallest = (numbers.find_where(word => notes.contains("under {word} patches")) else 0) + 1
+  place = numbers.find_where(word => notes.contains("under {word} patches"))
+    else panic("the Guide doesn't say how small a fleck is")
+  smallest = place + 1
   for second in 0..=12 {
     for third in 0..=12 {
       for fourth in [0, 1, 7, 8] {

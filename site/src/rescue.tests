@@ -1,6 +1,8 @@
+// What becomes of a saved game that can't be read.
 import random
-import test_tabs { BrowserTab, css }
-import ./testing/keeper { click_each, new_tab, open_page, open_saved, pass_week }
+import test_tabs { BrowserTab, css, wait }
+import ./testing/keeper { click_each, new_tab, open_game, open_page, open_saved, pass_week }
+import ./testing/samples { edited_save, even_summer }
 
 with test_tabs
 
@@ -10,6 +12,58 @@ fn expect_a_week_to_last(tab: BrowserTab) {
   pass_week(tab)
   tab.reload()
   expect tab.is_visible("Week 2 of 10")
+}
+
+test "a saved game that has one fish twice isn't believed" {
+  set_time_limit(120s)
+  tab = open_game(even_summer())
+  text = tab.stored(:local, "comets") else panic("it was just stored")
+  tab.store(:local, "comets", text.replace(`"id":7,`, `"id":6,`))
+  tab.reload()
+  expect tab.count(css(".roster li")) == 40 and not tab.is_visible("Fry 0")
+
+  // The game that takes its place lasts, and the old text is set aside.
+  names = tab.texts(css(".roster .name"))
+  tab.reload()
+  expect tab.texts(css(".roster .name")) == names
+  expect tab.stored(:local, "comets.unread") == text.replace(`"id":7,`, `"id":6,`)
+}
+
+test "a saved game with no meals, or with giant fish, gives way to one that can be played" {
+  set_time_limit(120s)
+  unfed = edited_save(it => it.summer.meals.clear())
+  giants = edited_save(it => {
+    for edit fish in it.summer.brood { fish.length = 90_000_000_000 }
+  })
+
+  tab = open_saved(each(unfed, giants))
+  pass_week(tab)
+  expect tab.is_visible("Week 2 of 10")
+}
+
+const lost_game = "Your saved game couldn't be read. It has been set aside, and this is a new one."
+
+test "a keeper whose saved game can't be read is told so, even after looking away" {
+  set_time_limit(120s)
+  tab = open_saved(edited_save(it => it.summer.meals.clear()))
+  wait(10s)
+  expect tab.is_visible(lost_game)
+}
+
+test "whatever was saved, the page says that it's lost just when it has been replaced" {
+  set_time_limit(180s)
+  sound = edited_save(_ => {})
+  (cut_short, from_another_version) = (sound.first_bytes(900), sound.replace("flakes", "peas"))
+  texts: List<Text?> = [none, sound, "", "null", cut_short, from_another_version]
+  text = texts[each(0..texts.size)]
+  tab = new_tab()
+  tab.store(:local, "comets", text)
+  tab.visit("/")
+
+  was_replaced = text is not none and tab.stored(:local, "comets") != text
+  expect was_replaced == (text is not none and text != sound)
+  expect tab.is_visible(lost_game) == was_replaced
+  if was_replaced { expect tab.stored(:local, "comets.unread") == text }
 }
 
 test "a damaged save with no room for a copy stays until Start over, and then saving works" {
