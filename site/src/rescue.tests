@@ -66,6 +66,21 @@ test "whatever was saved, the page says that it's lost just when it has been rep
   if was_replaced { expect tab.stored(:local, "comets.unread") == text }
 }
 
+test "each damaged text is set aside once, under a key of its own" {
+  set_time_limit(120s)
+  tab = open_saved("first")
+  expect tab.is_visible(lost_game)
+  for text in ["second", "first"] {
+    tab.store(:local, "comets", text)
+    tab.reload()
+    expect tab.is_visible(lost_game)
+  }
+
+  expect tab.stored(:local, "comets.unread") == "first"
+  expect tab.stored(:local, "comets.unread.2") == "second"
+  expect tab.stored_keys(:local).sorted() == ["comets", "comets.unread", "comets.unread.2"]
+}
+
 test "a damaged save with no room for a copy stays until Start over, and then saving works" {
   set_time_limit(180s)
   text = "x".repeat(3_000_000)

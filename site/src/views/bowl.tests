@@ -1,5 +1,6 @@
 import test_tabs { css, role }
 import ../rules/look { Shade }
+import ../rules/specimens { model_pattern }
 import ../rules/summer { Summer }
 import ../testing/keeper { open_game, open_page, pass_week, shade_on }
 import ../testing/samples { even_summer, made_plain, nearly_clear, play_week, with_fish }
@@ -45,6 +46,18 @@ test "the bowl gives away no color that's still hidden" {
   expect tab.texts(css(".coloring, .measurements dd"))
     == ["100% bronze", "50 mm", "50% of the body"]
   expect shade_on(tab, css(".bowl"), 0.41, 0.45) == :bronze
+  expect tab.is_visible("Not a scale has turned yet. There's only its size and its tail to go by.")
+}
+
+test "the bowl says so when both colors show through the bronze" {
+  set_time_limit(120s)
+  var summer =
+    with_fish(with_plain_fish(:red), 7, fish => fish.genes.pattern = model_pattern(:two_step))
+  for _ in 1..4 { play_week(edit summer, []) }
+  expect Shade.all.all(shade => summer.brood[7].look(4).count(shade) > 0)
+  tab = open_game(summer)
+  tab.click("Fry 7")
+  expect tab.is_visible("Both colors are showing, and whatever shows is there for good.")
 }
 
 test "a seventh fish is refused, but one that has been seen can be seen again" {

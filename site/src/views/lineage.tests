@@ -1,15 +1,22 @@
 import json
-import test_tabs { css, role }
+import test_tabs { BrowserTab, css, role, wait }
 import ../rules/village { Village }
 import ../testing/keeper {
   click_each, is_in_view, open_game, open_village, press_each, saved_summer, saved_village,
   shade_on,
 }
 import ../testing/samples {
-  all_favors, made_plain, scored_summer, two_kites, with_fish, with_wishes,
+  all_favors, made_plain, scored_summer, two_kites, with_fish, with_pigment, with_wishes,
 }
 
 with test_tabs
+
+const her_fish = "Breed Fry 13, Little Pia's, of summer 2"
+const price = "Hatching spends one of Little Pia's favors."
+
+fn chosen_names(tab: BrowserTab) -> List<Text> {
+  tab.texts(css(".pairing [aria-pressed=true] span"))
+}
 
 test "the last two fish chosen are next summer's parents, and last year's ponds can be revisited" {
   set_time_limit(120s)
@@ -42,6 +49,19 @@ test "a candidate's card says how it was judged, and when its bronze had gone" {
     == ["Snow", "15 points", "120 mm, tail 50%", "Clear by week 6"]
 }
 
+test "with no favors there's nothing to borrow, and a slow fish is clear by autumn" {
+  set_time_limit(120s)
+  tab = open_game(with_fish(scored_summer(0), 0, fish => {
+    fish.genes = with_pigment(fish.genes, 100, it => it.skin(10).has(:bronze))
+  }))
+
+  expect tab.is_visible("Nobody owes you a favor, so there's no fish to borrow.")
+  expect not tab.is_visible("Borrow a parent")
+  expect tab.texts(css("[aria-label='Breed Fry 0'] small")).last() == "Clear by autumn"
+  click_each(tab, ["Breed Fry 0", "Breed Fry 1", "Hatch forty more"])
+  expect tab.texts(css(".parents > :first-child")) == ["Fry 0 Clear by autumn"]
+}
+
 test "Little Pia lends her Kite to pair with mine, and only hatching spends her favor" {
   set_time_limit(180s)
   tab = open_village(two_kites())
@@ -59,7 +79,7 @@ test "Little Pia lends her Kite to pair with mine, and only hatching spends her 
     tab.click("Breed Kite")
     expect tab.texts(css(".pairing button:last-child small"))[..3]
       == ["Two-step", "38 points", "100 mm, tail 50%"]
-    expect tab.is_visible("Hatching spends one of Little Pia's favors.")
+    expect tab.is_visible(price)
     if is_hatching { tab.click("Hatch forty more") } else { tab.reload() }
   }
 
@@ -83,21 +103,46 @@ test "by keyboard and on a phone, a second borrowed fish takes the place of the 
   tab.press_in("Borrow a parent", "enter")
   expect not tab.overflows_horizontally(css(".borrowing"))
   press_each(tab, ["tab", "right", "tab", "tab", "enter"])
-  expect tab.texts(css(".pairing [aria-pressed=true] span")) == ["Fry 0", "Fry 10"]
+  expect chosen_names(tab) == ["Fry 0", "Fry 10"]
 
   expect tab.is_focused("Borrow a parent")
   press_each(tab, ["enter", "tab", "end", "tab", "tab", "enter"])
-  expect tab.texts(css(".pairing [aria-pressed=true] span")) == ["Fry 0", "Fry 7"]
+  expect chosen_names(tab) == ["Fry 0", "Fry 7"]
   expect not tab.overflows_horizontally(css("html"))
   press_each(tab, ["tab", "enter"])
   expect all_favors(saved_village(tab)) == [1, 1, 1, 0]
+}
+
+test "a borrowed fish that's picked again keeps its card, and costs no favor" {
+  set_time_limit(120s)
+  tab = open_village(two_kites())
+  click_each(tab, ["Breed Kite", "Borrow a parent", her_fish])
+  expect tab.is_visible(price) and tab.is_enabled("Hatch forty more")
+  wait(1s)
+  tab.click(her_fish)
+  expect tab.is_visible(her_fish) and chosen_names(tab) == ["Kite"]
+  expect not tab.is_visible(price) and tab.is_disabled("Hatch forty more")
+  click_each(tab, ["Breed Fry 0", "Hatch forty more"])
+  expect tab.texts(css(".parents span, .parents .lender")) == ["Kite", "Fry 0"]
+  expect tab.texts(css(".wishes small"))[2] == "Open · Calls this week · Owes 1 favor"
+}
+
+test "visiting an earlier summer forgets the chosen parents, and costs no favor" {
+  set_time_limit(120s)
+  tab = open_village(two_kites())
+  click_each(tab, ["Breed Kite", "Borrow a parent", her_fish])
+  expect chosen_names(tab) == ["Kite", "Fry 13"]
+  tab.type("Which summer", "Summer 1")
+  tab.type("Which summer", "Summer 2")
+  expect chosen_names(tab).is_empty() and not tab.is_visible(her_fish)
+  expect tab.texts(css(".wishes small"))[2] == "Owes 1 favor"
 }
 
 test "two tabs can't spend one favor twice" {
   set_time_limit(180s)
   var village = two_kites()
   tab = open_village(village)
-  click_each(tab, ["Breed Kite", "Borrow a parent", "Breed Fry 13, Little Pia's, of summer 2"])
+  click_each(tab, ["Breed Kite", "Borrow a parent", her_fish])
 
   village.spawn(Pick { year: 1, id: 11 }, Pick { year: 2, id: 0 }, 9)
   tab.store(:local, "comets", json.encode(village), is_heard: false)
@@ -117,7 +162,6 @@ test "a tab that's choosing a fish to borrow follows another that starts over" {
 test "picking a fish to borrow brings its card and the button that hatches into view" {
   set_time_limit(180s)
   tab = open_village(two_kites())
-  her_fish = "Breed Fry 13, Little Pia's, of summer 2"
   for (width, height) in [(1280, 720), (390, 740), (320, 568), (740, 360), (900, 600)] {
     tab.resize(width, height)
     click_each(tab, ["Borrow a parent", her_fish])

@@ -42,6 +42,22 @@ test "wishes can make a later summer the best" {
   expect tab.texts(css(".record tbody tr")) == ["1 430 0 430", "2 420 1 Best 435"]
 }
 
+test "pressing Total sorts up, then down, then by summer again, and the best stays the best" {
+  set_time_limit(120s)
+  tab = open_village(village_of([
+    with_wishes(scored_summer(0), [:pia]),
+    with_wishes(scored_summer(0), [:pia, :bram], year: 2),
+    scored_summer(0),
+  ]))
+  tab.click("Record")
+  rows: List<Text> = ["1 90 1 105", "2 90 2 Best 120", "3 90 0 90"]
+  expect tab.texts(css(".record tbody tr")) == rows
+  for years in [[3, 1, 2], [2, 1, 3], [1, 2, 3]] {
+    tab.click("Total")
+    expect tab.texts(css(".record tbody tr")) == years.map(year => rows[year - 1])
+  }
+}
+
 test "the record is empty in the first summer" {
   set_time_limit(120s)
   tab = open_game(even_summer())

@@ -83,6 +83,24 @@ test "nothing got away from a keeper who has the best six" {
   expect tab.is_visible("You saw through the bronze") and tab.count(css(".got-away")) == 0
 }
 
+test "the verdict's headline goes by how many of the best six were kept" {
+  set_time_limit(120s)
+  (kept, expected) = each(
+    (0, "A generous neighbor"),
+    (1, "A hopeful eye"),
+    (2, "A hopeful eye"),
+    (3, "A good eye"),
+    (4, "A good eye"),
+  )
+
+  // These were let go, and are big enough to beat all of the keeper's.
+  var summer = scored_summer(0)
+  for id in 20..26 - kept { summer = with_fish(summer, id, fish => fish.length = 160) }
+  tab = open_game(summer)
+  expect tab.texts(css(".verdict h2")) == [expected]
+  expect tab.has_text(css(".verdict"), "You kept {kept} of the brood's best six")
+}
+
 test "each portrait on the tour, and each stop of the slider, is of the right week" {
   set_time_limit(180s)
   var summer = scored_summer(25)
