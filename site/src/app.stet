@@ -3,6 +3,7 @@ import widgets/dialog
 import widgets/toasts
 import widgets/tooltips
 import ./game
+import ./rescue { StuckSaveAlert }
 import ./rules/calendar { last_week }
 import ./views/garden { Garden }
 import ./views/guide { Guide }
@@ -26,12 +27,9 @@ claim before game.play(move) {
 action ask_to_start_over() {
   skip if running
 
-  stuck_save = game.stuck_save
+  stuck_save = rescue.stuck_save
   var detail = "Every pond in the village is emptied, and you begin again with forty new fry."
-  if stuck_save is not none {
-    detail += " The saved game that couldn't be read is discarded, for good."
-  }
-
+  if stuck_save is not none { detail += " {rescue.discard_warning}" }
   if await dialog.confirm(
     "Start over?",
     detail: detail,
@@ -95,12 +93,7 @@ view Year() {
       </button>
     </div>
   </header>
-  if game.stuck_save is not none {
-    <p class="alert warning" role="alert">
-      "Your saved game couldn't be read, and there's no room to set it aside. Start over will "
-      "discard it. While it's in the way, nothing that you play is saved."
-    </p>
-  }
+  <StuckSaveAlert/>
   if @is_reading { <Guide on.close={@is_reading = false}/> }
   if @is_record_open { <RecordBook on.close={@is_record_open = false}/> }
   if game.village.earlier_broods.get(@shown - 1) is some(brood) {

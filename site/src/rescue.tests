@@ -1,4 +1,3 @@
-// What becomes of a saved game that can't be read.
 import random
 import test_tabs { BrowserTab, css, wait }
 import ./testing/keeper { click_each, new_tab, open_game, open_page, open_saved, pass_week }
