@@ -58,8 +58,7 @@ view Page() {
 }
 
 view Year() {
-  var shown = game.village.year()
-  live this_year = game.village.year()
+  var shown = game.year
   var is_reading = false
   var is_record_open = false
 
@@ -74,10 +73,10 @@ view Year() {
 
   <header id="top" class="masthead">
     <h1>"Comets " <em>"Before Their Colors"</em></h1>
-    if @shown == @this_year { <Calendar/> }
-    if @this_year > 1 {
+    if @shown == game.year { <Calendar/> }
+    if game.year > 1 {
       <select aria-label="Which summer" value={edit @shown}>
-        for year in 1..=@this_year { <option value="{year}">"Summer {year}"</option> }
+        for year in 1..=game.year { <option value="{year}">"Summer {year}"</option> }
       </select>
     }
     <div class="row">
@@ -98,10 +97,10 @@ view Year() {
   if @is_record_open { <RecordBook on.close={@is_record_open = false}/> }
   if game.village.earlier_broods.get(@shown - 1) is some(brood) {
     <Tour key={@shown} brood={brood} year={@shown}>
-      <button class="primary" on.click={@shown = @this_year}>"Back to this summer"</button>
+      <button class="primary" on.click={@shown = game.year}>"Back to this summer"</button>
     </Tour>
   } else if game.summer.is_over() {
-    <Tour brood={game.summer.brood} year={@this_year}><Spawning/></Tour>
+    <Tour brood={game.summer.brood} year={game.year}><Spawning/></Tour>
   } else {
     <Garden/>
   }

@@ -8,7 +8,7 @@ pub view News() {
   live gone = game.summer.brood.filter(fish => fish.given_in is some(given) and given + 1 == @week)
 
   <div class="news" role="status">
-    if @week == 1 and game.village.year() > 1 {
+    if @week == 1 and game.year > 1 {
       <p>"Last summer's six have moved to the millpond, and forty new fry have their place."</p>
     } else if @week == 1 {
       <p>
