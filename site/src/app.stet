@@ -7,6 +7,7 @@ import ./rescue { StuckSaveAlert }
 import ./rules/calendar { last_week }
 import ./views/garden { Garden }
 import ./views/guide { Guide }
+import ./views/keys { Keys }
 import ./views/lineage { Spawning }
 import ./views/presses
 import ./views/record_book { RecordBook }
@@ -43,10 +44,7 @@ action ask_to_start_over() {
 view Page() {
   <div
     class="page dark"
-    on.mount={
-      tools.listen()
-      presses.listen()
-    }
+    on.mount={presses.listen()}
     on.pointerdown={presses.backdate(event.time_stamp)}
   >
     // Nothing that was open or chosen for one brood carries over to the next.
@@ -57,12 +55,22 @@ view Page() {
   </div>
 }
 
+type Screen = garden | tour | earlier_tour
+
 view Year() {
   var shown = game.year
+  live screen: Screen = if @shown < game.year {
+    :earlier_tour
+  } else if game.summer.is_over() {
+    :tour
+  } else {
+    :garden
+  }
+
   var is_reading = false
   var is_record_open = false
 
-  task reset_tools { tools.reset() }
+  task reset_tools { tools.take_up(:inspect) }
 
   // On a phone, the buttons that move time on are at the bottom, and the news is at the top.
   task return_to_top {
@@ -95,14 +103,17 @@ view Year() {
   <StuckSaveAlert/>
   if @is_reading { <Guide on.close={@is_reading = false}/> }
   if @is_record_open { <RecordBook on.close={@is_record_open = false}/> }
-  if game.village.earlier_broods.get(@shown - 1) is some(brood) {
-    <Tour key={@shown} brood={brood} year={@shown}>
+  <Keys is_garden_showing={@screen == :garden}/>
+  match @screen {
+    :garden => <Garden/>
+    :tour => <Tour brood={game.summer.brood} year={game.year}><Spawning/></Tour>
+    :earlier_tour => <Tour
+      key={@shown}
+      brood={game.village.earlier_broods[@shown - 1]}
+      year={@shown}
+    >
       <button class="primary" on.click={@shown = game.year}>"Back to this summer"</button>
     </Tour>
-  } else if game.summer.is_over() {
-    <Tour brood={game.summer.brood} year={game.year}><Spawning/></Tour>
-  } else {
-    <Garden/>
   }
 }
 

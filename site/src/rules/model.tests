@@ -1,6 +1,7 @@
 // A plain model of a summer. It takes each fish's skin and adult variety from the game, and works
 // out all the rest with figures of its own, so don't make it share the game's helpers.
 import json
+import ../testing/keeper { marked }
 import ../testing/samples { village_in }
 import ./fish { Plan, Pond }
 import ./genes { Genes }

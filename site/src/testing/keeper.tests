@@ -90,3 +90,6 @@ pub fn is_in_view(tab: BrowserTab, target: Str, height: Int) -> Bool {
   // The page scrolls by whole pixels.
   box.y.ceil() >= top and (box.y + box.height).floor() <= F64(height)
 }
+
+// The text of each card that has a mark.
+pub fn marked(tab: BrowserTab) -> List<Text> { tab.texts(css(".plan-keep, .plan-offer")) }
