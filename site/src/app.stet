@@ -9,7 +9,7 @@ import ./views/garden { Garden }
 import ./views/guide { Guide }
 import ./views/keys { Keys }
 import ./views/lineage { Spawning }
-import ./views/presses
+import ./views/presses { PressGuard }
 import ./views/record_book { RecordBook }
 import ./views/tools
 import ./views/tour { Tour }
@@ -42,17 +42,13 @@ action ask_to_start_over() {
 }
 
 view Page() {
-  <div
-    class="page dark"
-    on.mount={presses.listen()}
-    on.pointerdown={presses.backdate(event.time_stamp)}
-  >
+  <PressGuard class="page dark">
     // Nothing that was open or chosen for one brood carries over to the next.
     <Year key={game.summer.brood[0].genes}/>
     <dialog.ConfirmDialog/>
     <toasts.ToastList/>
     <tooltips.Tooltips/>
-  </div>
+  </PressGuard>
 }
 
 type Screen = garden | tour | earlier_tour
