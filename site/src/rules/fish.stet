@@ -2,9 +2,10 @@ import ./calendar { Week, last_week, summers_end }
 import ./genes { Genes }
 import ./growth { is_possible_length }
 import ./judging { Variety }
-import ./look { Look, patch_count }
+import ./look { Look }
 import ./neighbors { Gift, Neighbor, callers }
-import ./pattern { Pattern }
+
+part guarantees/one_pond
 
 // The keeper's six go to the village millpond when a new brood needs the room.
 pub type Pond = home | millpond | neighbor(Neighbor)
@@ -71,17 +72,6 @@ pub fn Fish.look(self, week: Week) -> Look {
   Look { skin: @genes.skin(week), length: @length, tail }
 }
 
-// Repainting a fish beneath its pigment makes no difference to how it looks.
-pub proof fn looks_tell_nothing_hidden(fish: Fish, other: Pattern, week: Week) {
-  require every patch in 0..patch_count {
-    if fish.genes.is_uncovered(patch, week) {
-      other.color(patch) == fish.genes.pattern.color(patch)
-    }
-  }
-
-  claim Fish { ..fish, genes: Genes { ..fish.genes, pattern: other } }.look(week) == fish.look(week)
-}
-
 // How the fish looked when it was last in the bowl.
 pub fn Fish.remembered_look(self) -> Look? {
   claim (result is none) == (@inspection is none)
@@ -118,8 +108,4 @@ pub fn fish_in(brood: [Fish], pond: Pond) -> List<Fish> { brood.filter(fish => f
 
 pub fn is_granted(brood: [Fish], neighbor: Neighbor) -> Bool {
   brood.any(fish => fish.granted_wish_of(neighbor))
-}
-
-pub proof fn each_fish_is_in_exactly_one_pond(brood: [Fish], fish: Fish, pond: Pond) {
-  claim fish_in(brood, pond).has(fish) == (brood.has(fish) and pond == fish.pond)
 }

@@ -11,7 +11,7 @@ import ./names
 import ./neighbors { Gift, Neighbor, filled }
 import ./pattern { Pattern }
 
-part secrecy
+part guarantees/no_dead_end, guarantees/same_forecast, guarantees/secrecy
 
 pub const brood_size = 40
 pub const inspections_a_week = 6
@@ -278,26 +278,6 @@ pub spec fn is_as_it_was(now: Summer, before: Summer) -> Bool {
     and every id, fish in before.brood { now.brood[id].plan == fish.plan }
 }
 
-// Then so are the tins, the forecast, and the gifts that it goes by.
-pub proof fn sketches_change_no_forecast(now: Summer, before: Summer, food: Food, year: Year) {
-  require is_as_it_was(now, before)
-  claim now.tins_left(food) == before.tins_left(food) and now.meal() == before.meal()
-  claim now.gifts(year) == before.gifts(year)
-  claim now.crowding(food, year) == before.crowding(food, year)
-  claim now.obstacle() == before.obstacle()
-
-  prove now.meals == before.meals
-  prove now.pail() == before.pail()
-  prove every neighbor: Neighbor {
-    is_granted(now.brood, neighbor) == is_granted(before.brood, neighbor)
-  }
-
-  prove now.wishing() == before.wishing()
-  prove now.most_gifts() == before.most_gifts()
-  prove now.gifts(year) == before.gifts(year)
-  prove now.staying_lengths(year) == before.staying_lengths(year)
-}
-
 fn Summer.check_in_reach(self, id: FishId) {
   if @is_over() { fail Refusal.summer_is_over }
   if not @brood[id].is_home() { fail Refusal.given_away }
@@ -342,21 +322,6 @@ spec fn repeats_no_wish(gifts: [Gift?], brood: [Fish]) -> Bool {
       not is_granted(brood, gift.taker)
         and every other in 0..gifts.size { other == id or not gift.taker.gets_wish(gifts[other]) }
     }
-  }
-}
-
-// Two summers that look alike on the day, with the same wishes open, get the same choices, whatever
-// is under the bronze.
-pub proof fn neighbors_go_by_looks(one: Summer, other: Summer, year: Year) {
-  require one.week == other.week and one.home_count() == other.home_count()
-  require one.wishing() == other.wishing()
-  require every id, fish in one.brood {
-    fish.is_offered() == other.brood[id].is_offered()
-      and fish.look(one.week) == other.brood[id].look(one.week)
-  }
-
-  claim if one.gifts(year) returns gifts {
-    if other.gifts(year) returns others { gifts == others }
   }
 }
 
@@ -415,19 +380,6 @@ pub fn Summer.end_week(edit self, year: Year) {
   rate = growth.growth_rate(@crowding(food, year), food)
   @brood = a_week_later(@brood, @gifts(year), @week, rate)
   @week += 1
-}
-
-// Nothing calls this. It proves that no summer, whether played or read from a save, is a dead end.
-pub fn any_week_can_end(take summer: Summer, year: Year) -> Bool {
-  claim succeeds and result
-
-  if summer.is_over() { return true }
-  week = summer.week
-  if summer.meal() is none { summer.feed(:flakes) }
-  summer.change_plans(:keep, :offer)
-  summer.change_plans(:undecided, :offer)
-  summer.end_week(year)
-  summer.week == week + 1
 }
 
 spec fn destination(fish: Fish, outcome: Gift?) -> Pond {

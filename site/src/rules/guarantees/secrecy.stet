@@ -1,6 +1,32 @@
-// Proofs that a fish's hidden colors make no difference to anything else. Each compares two
-// summers.
+// Proofs that a fish's hidden colors make no difference to anything else. Each compares two fish or
+// two summers.
 part of summer
+
+// Repainting a fish beneath its pigment makes no difference to how it looks.
+pub proof fn looks_tell_nothing_hidden(fish: Fish, other: Pattern, week: Week) {
+  require every patch in 0..look.patch_count {
+    if fish.genes.is_uncovered(patch, week) {
+      other.color(patch) == fish.genes.pattern.color(patch)
+    }
+  }
+
+  claim Fish { ..fish, genes: Genes { ..fish.genes, pattern: other } }.look(week) == fish.look(week)
+}
+
+// Two summers that look alike on the day, with the same wishes open, get the same choices, whatever
+// is under the bronze.
+pub proof fn neighbors_go_by_looks(one: Summer, other: Summer, year: Year) {
+  require one.week == other.week and one.home_count() == other.home_count()
+  require one.wishing() == other.wishing()
+  require every id, fish in one.brood {
+    fish.is_offered() == other.brood[id].is_offered()
+      and fish.look(one.week) == other.brood[id].look(one.week)
+  }
+
+  claim if one.gifts(year) returns gifts {
+    if other.gifts(year) returns others { gifts == others }
+  }
+}
 
 // The two broods are the same in all but their patterns.
 spec fn are_repaintings(one: [Fish], other: [Fish]) -> Bool {
