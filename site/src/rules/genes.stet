@@ -9,9 +9,15 @@ part guarantees/true_colors
 
 const slowest_pace = 100
 const fastest_pace = 180
+pub const shortest_tail = 50
+pub const longest_tail = 110
+const least_vigor = 8
+const most_vigor = 11
 
-// How far a fish's pace may be from the average of its parents'.
+// How far each may be from the average of a fish's parents'.
 pub const pace_drift = 25
+const tail_drift = 20
+const vigor_drift = 1
 
 // The fry are this many weeks old before the summer's first week.
 const head_start = 2
@@ -23,10 +29,10 @@ const deepest_pigment = slowest_pace * (summers_end + head_start)
 pub type Pace = Int where slowest_pace <= it <= fastest_pace
 
 // The grown tail, as a percentage of the body's length.
-pub type Tail = Int where 50 <= it <= 110
+pub type Tail = Int where shortest_tail <= it <= longest_tail
 
 // The millimeters that a fish grows in a week, on flakes and with room to spare.
-pub type Vigor = Int where 8 <= it <= 11
+pub type Vigor = Int where least_vigor <= it <= most_vigor
 
 // `pigment_seed` decides where the pigment lies thinnest. It has nothing to do with the pattern.
 pub data Genes { pattern: Pattern, pigment_seed: u16, pace: Pace, tail: Tail, vigor: Vigor }
@@ -96,8 +102,8 @@ pub fn Genes.cross(mother: Genes, father: Genes, edit rng: Rng, edit color_rng: 
     pattern: Pattern.cross(mother.pattern, father.pattern, edit color_rng),
     pigment_seed: u16.wrap(rng.next()),
     pace: blend(mother.pace, father.pace, pace_drift, edit rng).clamp(slowest_pace, fastest_pace),
-    tail: blend(mother.tail, father.tail, 20, edit rng).clamp(50, 110),
-    vigor: blend(mother.vigor, father.vigor, 1, edit rng).clamp(8, 11),
+    tail: blend(mother.tail, father.tail, tail_drift, edit rng).clamp(shortest_tail, longest_tail),
+    vigor: blend(mother.vigor, father.vigor, vigor_drift, edit rng).clamp(least_vigor, most_vigor),
   }
 }
 

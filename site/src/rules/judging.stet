@@ -1,4 +1,5 @@
 // What a grown fish is worth at the autumn show, out of 100.
+import ./genes { longest_tail, shortest_tail }
 import ./look { Look, columns, patch_count }
 
 const head_rows = 9
@@ -27,7 +28,7 @@ pub fn judge(adult: Look) -> Card {
   Card {
     variety: variety_of(adult),
     size_points: (adult.length.clamp(100, 160) - 100) / 2,
-    tail_points: (adult.tail.clamp(50, 110) - 50) / 3,
+    tail_points: (adult.tail.clamp(shortest_tail, longest_tail) - shortest_tail) / 3,
   }
 }
 

@@ -77,6 +77,22 @@ test "a saved fish can't be shorter than a fry, or longer than it has had time t
   expect is_believed(it => it.earlier_broods[0][20].length = length) == (43 <= length <= 120)
 }
 
+// No Genes can hold a figure that's out of range, so this edits the text of the first fish.
+fn is_believed_with(gene: Str, figure: Int) -> Bool {
+  (before, after) = edited_save(_ => {}).cut_text("\"{gene}\":")
+  rest = (after else panic("each fish has that gene")).bytes
+  end = rest.skip(0, ascii_set("0123456789"))
+  json.try_decode<Village>("{before}\"{gene}\":{figure}{rest[end..].utf8_lossy()}") is not none
+}
+
+test "a saved fish's tail is from 50 to 110, and its vigor from 8 to 11" {
+  for tail in [49, 50, 110, 111] { expect is_believed_with("tail", tail) == (50 <= tail <= 110) }
+
+  for vigor in [7, 8, 11, 12] {
+    expect is_believed_with("vigor", vigor) == (8 <= vigor <= 11)
+  }
+}
+
 test "a saved fish is at home, or went in an earlier week to a neighbor who called then" {
   expect not is_believed(it => it.summer.brood[20].pond = :millpond)
   expect not is_believed(it => it.summer.brood[20].pond = :neighbor(:pia))
