@@ -33,6 +33,9 @@ pub data Fish {
 
 pub fn Fish.is_home(self) -> Bool { @pond == :home }
 
+// A fish in the millpond was kept too, in its own summer.
+pub fn Fish.was_kept(self) -> Bool { @pond is not :neighbor(_) }
+
 pub fn Fish.owner(self) -> Neighbor? {
   if @pond is :neighbor(neighbor) { neighbor } else { none }
 }

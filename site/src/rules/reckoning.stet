@@ -6,8 +6,6 @@ import ./judging { Card, judge }
 
 pub data Entry { key id: Int, fish: Fish, card: Card }
 
-pub fn Entry.was_kept(self) -> Bool { @fish.pond is not :neighbor(_) }
-
 // The best fish comes first. In a tie, one that was kept is ahead of one that was let go.
 pub type Reckoning { pub readonly ranking: List<Entry> }
 
@@ -26,10 +24,12 @@ pub fn Reckoning.new(brood: [Fish]) -> Reckoning {
   }
 
   entries = brood.map(fish => Entry { id: fish.id, fish, card: judge(fish.look(summers_end)) })
-  Reckoning { ranking: entries.sorted_by(entry => (-entry.card.total(), not entry.was_kept())) }
+  Reckoning {
+    ranking: entries.sorted_by(entry => (-entry.card.total(), not entry.fish.was_kept())),
+  }
 }
 
-pub fn Reckoning.kept(self) -> List<Entry> { @ranking.filter(entry => entry.was_kept()) }
+pub fn Reckoning.kept(self) -> List<Entry> { @ranking.filter(entry => entry.fish.was_kept()) }
 
 pub fn Reckoning.score(self) -> Int { @kept().sum(entry => entry.card.total()) }
 
@@ -38,10 +38,10 @@ pub fn Reckoning.best_score(self) -> Int {
 }
 
 pub fn Reckoning.best_kept(self) -> Int {
-  @ranking[..room_for_adults].count(entry => entry.was_kept())
+  @ranking[..room_for_adults].count(entry => entry.fish.was_kept())
 }
 
 // The best fish that was let go, if it beats one that was kept.
 pub fn Reckoning.got_away(self) -> Entry? {
-  @ranking[..room_for_adults].first_where(entry => not entry.was_kept())
+  @ranking[..room_for_adults].first_where(entry => not entry.fish.was_kept())
 }

@@ -9,17 +9,19 @@ import ./village { Village }
 pub const points_a_wish = 15
 
 // `points` is for the keeper's six, and `wishes` is how many were granted.
-pub data Tally { year: Year, points: Int, wishes: Int, total: Int }
+pub data Tally { year: Year, points: Int, wishes: Int, wish_points: Int, total: Int }
 pub Tally is fields.Fields
 
 pub fn Tally.new(year: Year, brood: [Fish]) -> Tally {
   claim result.year == year and result.total == result.points + 15 * result.wishes
+  claim result.wish_points == 15 * result.wishes
   claim result.wishes == Neighbor.all.count(neighbor => is_granted(brood, neighbor))
 
   // Only the six are judged, since the record may have hundreds of summers.
-  points = Reckoning(brood.filter(fish => fish.pond is not :neighbor(_))).score()
+  points = Reckoning(brood.filter(fish => fish.was_kept())).score()
   wishes = Neighbor.all.count(neighbor => is_granted(brood, neighbor))
-  Tally { year, points, wishes, total: points + points_a_wish * wishes }
+  wish_points = points_a_wish * wishes
+  Tally { year, points, wishes, wish_points, total: points + wish_points }
 }
 
 pub fn tallies(village: Village) -> List<Tally> {

@@ -93,9 +93,15 @@ pub view Tour(brood: List<Fish>, year: Year, children: view()) {
       </tabs.Panel>
     </section>
     <aside aria-label="How it turned out">
-      <Verdict reckoning={@reckoning} tally={Tally(year, brood)} on.visit={go_and_see(value)}>
-        <WishOutcomes brood={brood} year={year}/>
-      </Verdict>
+      <Verdict
+        tally={Tally(year, brood)}
+        best_kept={@reckoning.best_kept()}
+        best_score={@reckoning.best_score()}
+      />
+      <WishOutcomes brood={brood} year={year}/>
+      if @reckoning.got_away() is some(entry) {
+        <GotAway entry={entry} on.visit={go_and_see(entry)}/>
+      }
       children()
     </aside>
     if @reckoning.ranking.find_where(entry => entry.id == @in_bowl) is some(place) {
@@ -112,24 +118,22 @@ table headline(best_kept: Int) -> Str {
   else  => "You saw through the bronze"
 }
 
-view Verdict(reckoning: Reckoning, tally: Tally, children: view(), on.visit: Entry) {
+view Verdict(tally: Tally, best_kept: Int, best_score: Int) {
   <section class="verdict">
-    <h2>{headline(reckoning.best_kept())}</h2>
-    <p class="score"><strong>"{reckoning.score()}"</strong> " points for your six"</p>
+    <h2>{headline(best_kept)}</h2>
+    <p class="score"><strong>"{tally.points}"</strong> " points for your six"</p>
     <p class="total">
-      "+ {tally.total - tally.points} for {tally.wishes.with_noun("wish", "wishes")}, a total of "
+      "+ {tally.wish_points} for {tally.wishes.with_noun("wish", "wishes")}, a total of "
       <strong>"{tally.total}"</strong>
     </p>
-    <p class="muted">
-      "You kept {reckoning.best_kept()} of the brood's best six, who scored {reckoning.best_score()}."
-    </p>
+    <p class="muted">"You kept {best_kept} of the brood's best six, who scored {best_score}."</p>
   </section>
-  children()
-  if reckoning.got_away() is some(entry) {
-    <section class="got-away">
-      <h2>"The one that got away"</h2>
-      <ThenAndNow entry={entry} on.pick={on.visit(entry)}/>
-      <p class="muted">"{sign_for(entry.fish.pond)} has it now."</p>
-    </section>
-  }
+}
+
+view GotAway(entry: Entry, on.visit) {
+  <section class="got-away">
+    <h2>"The one that got away"</h2>
+    <ThenAndNow entry={entry} on.pick={on.visit()}/>
+    <p class="muted">"{sign_for(entry.fish.pond)} has it now."</p>
+  </section>
 }
