@@ -14,7 +14,8 @@ pub fn Sprite.new(mold: Mold, look: Look) -> Sprite {
   Sprite { look, body: sheet_of(mold.paint(look), skin.width, skin.height) }
 }
 
-pub fn Sprite.shows(self, look: Look) -> Bool { @look == look and is_intact(@body) }
+// That's so if the fish has changed, or the browser has emptied the canvas.
+pub fn Sprite.needs_repainting(self, look: Look) -> Bool { @look != look or not is_intact(@body) }
 
 // A point on the spine, and the direction from there toward the tail.
 data Joint { at: Point, angle: F64 }

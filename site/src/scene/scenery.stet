@@ -29,9 +29,11 @@ pub fn Scenery.new(setting: Setting, basin: Basin, width: Int, height: Int) -> S
   Scenery { bed: bed.canvas, bank: bank.canvas }
 }
 
-pub fn Scenery.fills(self, width: Int, height: Int) -> Bool {
-  @bed.width == width and @bed.height == height and is_intact(@bed) and is_intact(@bank)
+pub fn Scenery.has_size(self, width: Int, height: Int) -> Bool {
+  @bed.width == width and @bed.height == height
 }
+
+pub fn Scenery.was_emptied(self) -> Bool { not is_intact(@bed) or not is_intact(@bank) }
 
 // Makes the pen draw in the basin's units.
 pub fn center_on(pen: Pen, basin: Basin) {

@@ -29,19 +29,29 @@ pub fn Stage.new(setting: Setting) -> Stage { Stage { setting, glimmer: new_glim
 
 fn new_glimmer() -> HTMLCanvasElement { sheet_of(glimmer.pixels(), glimmer.size, glimmer.size) }
 
-// Repaints the scenery if the canvas has changed size, or the browser has emptied it.
+// Paints the scenery afresh if the canvas has changed size.
 pub fn Stage.fit(edit self, canvas: HTMLCanvasElement) {
-  if not is_intact(@glimmer) { @glimmer = new_glimmer() }
   (width, height) = (canvas.width, canvas.height)
-  if @scenery is some(painted) and painted.fills(width, height) { return }
+  if @scenery is some(painted) and painted.has_size(width, height) { return }
 
   @water.basin = Basin(F64(width) / F64(height))
   @scenery = Scenery(@setting, @water.basin, width, height)
 }
 
+// A browser that restarts its graphics empties these. `stock` sees to the fish.
+pub fn Stage.repaint_if_emptied(edit self) {
+  if not is_intact(@glimmer) { @glimmer = new_glimmer() }
+  if @scenery is some(painted) and painted.was_emptied() {
+    @scenery = Scenery(@setting, @water.basin, painted.bed.width, painted.bed.height)
+  }
+}
+
 pub fn Stage.stock(edit self, residents: [Resident], mold: Mold) {
   for resident in residents {
-    if @sprites.get(resident.id) is some(sprite) and sprite.shows(resident.look) { continue }
+    if @sprites.get(resident.id) is some(sprite) and not sprite.needs_repainting(resident.look) {
+      continue
+    }
+
     @sprites[resident.id] = Sprite(mold, resident.look)
   }
 

@@ -11,7 +11,8 @@ import ../scene/comet { Sprite }
 import ./animation
 import ./portrait { describe }
 
-pub view Inspection(fish: Fish, week: Week, on.close) {
+// One of this summer's fish as it is today, which the keeper can then mark.
+pub view FryInBowl(fish: Fish, week: Week, on.close) {
   live look = fish.look(week)
 
   fn decide(plan: Plan) {
@@ -40,7 +41,7 @@ pub view Bowl(name: Str, look: Look, children: view(), on.close) {
 
   fn run(canvas: HTMLCanvasElement) {
     await animation.animate(canvas, (pen, seconds) => {
-      if not @sprite.shows(look) { @sprite = Sprite(animation.mold, look) }
+      if @sprite.needs_repainting(look) { @sprite = Sprite(animation.mold, look) }
       @time += seconds
       glazed_bowl.draw(pen, @sprite, @time)
     })

@@ -4,7 +4,7 @@ import ../rules/calendar { Week }
 import ../rules/fish { fish_in }
 import ../rules/summer { FishId }
 import ../scene/stage { Resident }
-import ./bowl { Inspection }
+import ./bowl { FryInBowl }
 import ./chores { Chores }
 import ./pond { PondCanvas }
 import ./presses
@@ -55,7 +55,7 @@ pub view Garden() {
     </section>
     <Chores/>
     if @in_bowl is some((id, week)) and week == game.summer.week {
-      <Inspection fish={game.summer.brood[id]} week={week} on.close={@in_bowl = none}/>
+      <FryInBowl fish={game.summer.brood[id]} week={week} on.close={@in_bowl = none}/>
     }
   </main>
 }

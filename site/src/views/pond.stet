@@ -29,6 +29,7 @@ pub view PondCanvas(
   fn run(canvas: HTMLCanvasElement) {
     await animation.animate(canvas, (pen, seconds) => {
       @stage.fit(canvas)
+      @stage.repaint_if_emptied()
       @stage.stock(residents, animation.mold)
       @stage.water.advance(seconds, @noticed)
       @stage.draw(pen)
