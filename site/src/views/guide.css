@@ -1,6 +1,4 @@
-.guide { display: grid; gap: 10px; width: min(58rem, 94vw); max-width: none; padding: 24px }
-.guide > * { margin: 0 }
-h2 { font-size: 1.9rem }
+.guide { width: min(58rem, 94vw); padding: 24px }
 h3 { font-size: 1.4rem }
 strong { color: var(--gold) }
 .lore { display: grid; grid-template-columns: repeat(auto-fit, minmax(14rem, 1fr)); gap: 12px 24px; padding-bottom: 8px }

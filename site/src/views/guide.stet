@@ -1,15 +1,16 @@
-import widgets/dialog
 import ../rules/judging { Variety }
 import ../rules/record { points_a_wish }
 import ../rules/specimens { specimen }
 import ./portrait { Portrait }
+import ./titled_dialog { TitledDialog }
 
 pub view Guide(on.close) {
-  <dialog.Dialog class="guide" aria-label="The keeper's guide" on.close={on.close()}>
-    <div class="row">
-      <h2>"The keeper's guide"</h2>
-      <button class="end" on.click={on.close()}>"Close"</button>
-    </div>
+  <TitledDialog
+    class="guide"
+    title="The keeper's guide"
+    aria-label="The keeper's guide"
+    on.close={on.close()}
+  >
     <div class="lore">
       <p>
         <strong>"What shows is true. "</strong>
@@ -93,5 +94,5 @@ pub view Guide(on.close) {
       <kbd>"U"</kbd>
       " is Undo, except while a dialog is open."
     </p>
-  </dialog.Dialog>
+  </TitledDialog>
 }

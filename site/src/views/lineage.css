@@ -10,9 +10,7 @@
 .price { text-align: center }
 .lender, .price { color: var(--sky) }
 
-.borrowing { display: grid; grid-template-columns: minmax(0, 1fr); gap: 10px; width: min(46rem, 94vw); max-width: none; padding: min(24px, 4vw) }
-.borrowing > * { margin: 0 }
-.borrowing h2 { font-size: 1.9rem }
+.borrowing { grid-template-columns: minmax(0, 1fr); width: min(46rem, 94vw); padding: min(24px, 4vw) }
 .borrowing h3 { font-size: 1.3rem }
 .borrowing select { width: auto }
 .borrowing :global([role="tablist"]) { flex-wrap: wrap; row-gap: 0 }

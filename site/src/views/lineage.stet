@@ -1,5 +1,4 @@
 // The parents of this brood, and the choice of those for the next.
-import widgets/dialog
 import widgets/tabs
 import ../game
 import ../rules/calendar { summers_end }
@@ -11,6 +10,7 @@ import ../rules/neighbors { Neighbor }
 import ../rules/village { Pick }
 import ./portrait { Portrait }
 import ./presses
+import ./titled_dialog { TitledDialog }
 import ./wishes { NextWishes }
 
 pub view Parents() {
@@ -114,11 +114,12 @@ view Borrowing(debtors: List<Neighbor>, chosen: List<Pick>, on.pick: Pick, on.cl
   var year = game.year
   live shoal = fish_in(game.village.brood_of(@year), :neighbor(@lender))
 
-  <dialog.Dialog class="borrowing" aria-label="The fish you can borrow" on.close={on.close()}>
-    <div class="row">
-      <h2>"Call in a favor"</h2>
-      <button class="end" on.click={on.close()}>"Close"</button>
-    </div>
+  <TitledDialog
+    class="borrowing"
+    title="Call in a favor"
+    aria-label="The fish you can borrow"
+    on.close={on.close()}
+  >
     <h3>"Next summer's wishes"</h3>
     <NextWishes/>
     <div class="row">
@@ -150,7 +151,7 @@ view Borrowing(debtors: List<Neighbor>, chosen: List<Pick>, on.pick: Pick, on.cl
         }
       </div>
     </tabs.Panel>
-  </dialog.Dialog>
+  </TitledDialog>
 }
 
 view Candidate(pick: Pick, is_chosen: Bool, on.pick, ...button) {

@@ -1,7 +1,7 @@
 import extra/data_table
-import widgets/dialog
 import ../game
 import ../rules/record
+import ./titled_dialog { TitledDialog }
 
 pub view RecordBook(on.close) {
   live tallies = record.tallies(game.village)
@@ -16,11 +16,7 @@ pub view RecordBook(on.close) {
   ]
   live table = data_table.table(@tallies, tally => "{tally.year}", @columns, is_paged: false)
 
-  <dialog.Dialog class="record" aria-label="The record" on.close={on.close()}>
-    <div class="row">
-      <h2>"The record"</h2>
-      <button class="end" on.click={on.close()}>"Close"</button>
-    </div>
+  <TitledDialog class="record" title="The record" aria-label="The record" on.close={on.close()}>
     <p class="muted">
       "A summer's total is the points for your six, and {record.points_a_wish} for each wish granted."
     </p>
@@ -38,5 +34,5 @@ pub view RecordBook(on.close) {
         "{@table.cell_text(tally, field)}"
       }
     </data_table.Table>
-  </dialog.Dialog>
+  </TitledDialog>
 }
