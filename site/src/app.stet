@@ -8,11 +8,12 @@ import ./rules/calendar { last_week }
 import ./views/garden { Garden }
 import ./views/guide { Guide }
 import ./views/keys { Keys }
-import ./views/lineage { Spawning }
 import ./views/presses { PressGuard }
 import ./views/record_book { RecordBook }
+import ./views/spawning { Spawning }
 import ./views/tools
 import ./views/tour { Tour }
+import ./views/wishes { NextWishes }
 
 // This is the only way to lose a fish, so the keeper has to agree to it.
 claim before game.start_over(_) { dialog.confirm returned true }
@@ -102,7 +103,7 @@ view Year() {
   <Keys is_garden_showing={@screen == :garden}/>
   match @screen {
     :garden => <Garden/>
-    :tour => <Tour brood={game.summer.brood} year={game.year}><Spawning/></Tour>
+    :tour => <Tour brood={game.summer.brood} year={game.year}><NextWishes/><Spawning/></Tour>
     :earlier_tour => <Tour
       key={@shown}
       brood={game.village.earlier_broods[@shown - 1]}

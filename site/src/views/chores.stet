@@ -6,8 +6,8 @@ import ../rules/fish { is_granted }
 import ../rules/growth { Food, growth_rate }
 import ../rules/neighbors { callers }
 import ../rules/summer { inspections_a_week }
-import ./lineage { Parents }
 import ./news { News }
+import ./parents { Parents }
 import ./wishes { Wishes, a_clear }
 
 pub view Chores() {

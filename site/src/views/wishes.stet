@@ -22,6 +22,13 @@ pub view Wishes() {
 }
 
 pub view NextWishes() {
+  <section>
+    <h2>"Next summer's wishes"</h2>
+    <NextWishList/>
+  </section>
+}
+
+pub view NextWishList() {
   <WishList year={game.year + 1}>
     view note(neighbor) { {debt(neighbor)} }
   </WishList>

@@ -1,0 +1,1 @@
+.parents { --columns: repeat(2, minmax(0, 9rem)); justify-content: space-around }
