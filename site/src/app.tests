@@ -1,7 +1,8 @@
 import json
 import test_tabs { css, role }
 import ./testing/keeper {
-  click_each, new_tab, open_game, open_page, open_saved, open_village, pass_week, saved_summer,
+  click_each, marked, new_tab, open_game, open_page, open_saved, open_village, pass_week,
+  saved_summer,
 }
 import ./testing/samples {
   down_to_six, even_summer, ids, make_clear, play_wishless_week, scored_summer, thinned_to,
@@ -23,6 +24,21 @@ test "a first visit hatches forty fish, and a reload finds the same ones" {
   tab.reload()
   tab.click("Feed flakes")
   expect tab.is_visible("Week 2 of 10") and saved_summer(tab).brood == brood
+}
+
+test "the first week goes as README.md shows it" {
+  set_time_limit(120s)
+  tab = open_page()
+  click_each(tab, [css(".roster li:first-child button"), "Keep it"])
+  expect tab.is_visible("5 looks in the bowl left") and tab.count(css(".plan-keep canvas")) == 1
+  starred = marked(tab)
+  tab.click("Feed flakes")
+  expect tab.is_visible("There's room for them all to grow.")
+  tab.click("Offer all but keepers")
+  expect tab.is_visible("39 on offer. They'll pick the 6 they like best.")
+  tab.click("End the week")
+  expect tab.is_visible("You have 34 left.") and tab.is_visible("Week 2 of 10")
+  expect marked(tab) == starred
 }
 
 test "a second tab finds the same forty, before any move is made" {

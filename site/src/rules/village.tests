@@ -1,6 +1,6 @@
 import ../testing/samples {
-  Save, all_favors, breed, edited_save, even_summer, ids, scored_summer, two_kites, village_in,
-  village_of, with_fish, with_wishes,
+  Save, all_favors, breed, edited_save, even_summer, ids, play_week, scored_summer, two_kites,
+  village_in, village_of, with_fish, with_wishes,
 }
 import ./fish { Inspection, fish_in }
 import ./growth { Food }
@@ -8,6 +8,16 @@ import ./growth { Food }
 // Only this module can set a village's fields, so testing/samples.tests makes its own by this.
 pub fn with_summer(take village: Village, take summer: Summer) -> Village {
   Village { ..village, summer }
+}
+
+test "in any new game there's room in the first week, and its callers take three each" (seed: u32) {
+  var summer = Village(seed).summer
+  expect summer.crowding(:flakes, 1) <= 100
+  summer.set_plan(0, :keep)
+  play_week(edit summer, ids(1, 40))
+  for caller in [Neighbor.bram, Neighbor.pia] {
+    expect fish_in(summer.brood, :neighbor(caller)).size == 3
+  }
 }
 
 test "with no favors, only two different grown fish of the keeper's own can spawn" {
