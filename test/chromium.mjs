@@ -76,6 +76,8 @@ export async function withPage(prepare, steps) {
     chromium.kill()
     await exited
     server.close()
-    fs.rmSync(profile, { recursive: true, force: true, maxRetries: 10 })
+
+    // Chromium's helpers may still be writing there, and rmSync's retries don't look for new files.
+    await fs.promises.rm(profile, { recursive: true, force: true, maxRetries: 10 })
   }
 }
